@@ -1,0 +1,1 @@
+// Matches expenses to gifts that were given for particular purposes.
