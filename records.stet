@@ -1,5 +1,10 @@
 // What the bookkeeping program passes in.
 
+import time { Date }
+
+// An amount of money.
+pub type Cents = Int where it >= 0, "an amount can't be negative"
+
 // Something that money can be given for, such as "roof", which is a part of "building".
 pub data Purpose {
   name: Text,
@@ -7,11 +12,39 @@ pub data Purpose {
   parent: Text? = none,
 }
 
-// Why the input was refused. Each case has the name of the record that needs correcting.
+// A fraction from 0 to 1, such as 1/2 or 35/100.
+pub data Share { numerator: Int, denominator: Int }
+  where denominator > 0 and 0 <= numerator <= denominator, "a share has to be from 0 to 1"
+
+// Money that was given on conditions.
+pub data Gift {
+  id: Text,
+  // It may pay for this purpose, and for any part of it.
+  purpose: Text,
+  // How much of it there is to spend.
+  amount: Cents,
+  // The date of the earliest expense that it may pay for, or none if there's no limit.
+  first_day: Date? = none,
+  // The date of the latest expense that it may pay for, or none if it never expires.
+  last_day: Date? = none,
+  // The most that it may pay of any one expense.
+  share: Share = Share { numerator: 1, denominator: 1 },
+}
+
+// A cost that has to be funded.
+pub data Expense { id: Text, purpose: Text, date: Date, amount: Cents }
+
+// Why the input was refused. A case names the record that needs correcting.
 pub type Problem =
   | duplicate_purpose(Text)
   | unknown_parent(purpose: Text, parent: Text)
   | circular_purpose(Text)
+  | duplicate_gift(Text)
+  | unknown_gift_purpose(gift: Text, purpose: Text)
+  | ends_before_it_starts(Text)
+  | duplicate_expense(Text)
+  | unknown_expense_purpose(expense: Text, purpose: Text)
+  | expenses_too_large
 
 Problem is Shown {
   fn text(self) -> Text {
@@ -20,6 +53,14 @@ Problem is Shown {
       :unknown_parent(purpose, parent) =>
         "the purpose \"{purpose}\" is a part of \"{parent}\", which isn't listed"
       :circular_purpose(name) => "the purpose \"{name}\" is a part of itself"
+      :duplicate_gift(id) => "the gift \"{id}\" is listed twice"
+      :unknown_gift_purpose(gift, purpose) =>
+        "the gift \"{gift}\" is for \"{purpose}\", which isn't a listed purpose"
+      :ends_before_it_starts(id) => "the gift \"{id}\" has its last day before its first"
+      :duplicate_expense(id) => "the expense \"{id}\" is listed twice"
+      :unknown_expense_purpose(expense, purpose) =>
+        "the expense \"{expense}\" is for \"{purpose}\", which isn't a listed purpose"
+      :expenses_too_large => "the expenses add up to more cents than a 64-bit number holds"
     }
   }
 }

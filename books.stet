@@ -1,0 +1,56 @@
+// Checks that the caller's records make sense together, and looks up the purposes that they name.
+
+import ./purpose_tree { PurposeTree }
+import ./records { Expense, Gift, Problem, Purpose }
+
+pub type Books {
+  pub readonly tree: PurposeTree,
+  pub readonly gifts: [Gift],
+  pub readonly expenses: [Expense],
+  // Where each gift's purpose is in the tree.
+  pub readonly gift_purposes: List<Size>,
+  // Where each expense's purpose is in the tree.
+  pub readonly expense_purposes: List<Size>,
+}
+
+pub fn Books.new(purposes: [Purpose], gifts: [Gift], expenses: [Expense]) -> Books fails Problem {
+  tree = PurposeTree(purposes)
+  check_gifts(gifts)
+  check_expenses(expenses)
+
+  var gift_purposes = List<Size>(), expense_purposes = List<Size>()
+  for gift in gifts {
+    purpose = tree.find(gift.purpose) else fail :unknown_gift_purpose(gift.id, gift.purpose)
+    gift_purposes.push(purpose)
+  }
+
+  for expense in expenses {
+    purpose =
+      tree.find(expense.purpose) else fail :unknown_expense_purpose(expense.id, expense.purpose)
+    expense_purposes.push(purpose)
+  }
+
+  Books { tree, gifts, expenses, gift_purposes, expense_purposes }
+}
+
+fn check_gifts(gifts: [Gift]) fails Problem {
+  var ids = Set<Text>()
+  for gift in gifts {
+    if ids.has(gift.id) { fail :duplicate_gift(gift.id) }
+    ids.add(gift.id)
+
+    if gift.first_day is some(first) and gift.last_day is some(last) and last < first {
+      fail :ends_before_it_starts(gift.id)
+    }
+  }
+}
+
+// Every total in a plan is a part of the expenses' total, so they all fit if that one does.
+fn check_expenses(expenses: [Expense]) fails Problem {
+  var ids = Set<Text>(), total = 0
+  for expense in expenses {
+    if ids.has(expense.id) { fail :duplicate_expense(expense.id) }
+    ids.add(expense.id)
+    total = total.checked_add(expense.amount) else fail :expenses_too_large
+  }
+}
