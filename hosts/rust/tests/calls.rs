@@ -1,0 +1,59 @@
+//! Checks what only a caller in Rust can see: how values and errors cross into the library.
+use stet_giftplan::{allocate, stet, Expense, Gift, Payment, Problem, Purpose, Share, TimeDate};
+
+fn roof() -> [Purpose; 1] {
+    [Purpose { name: "roof".into(), parent: None }]
+}
+
+fn gift(amount: i64) -> Gift {
+    Gift::with_defaults("Ann".into(), "roof".into(), amount)
+}
+
+fn expense(amount: i64) -> Expense {
+    let date = TimeDate { year: 2026, month: 2, day: 28 };
+    Expense { id: "Slates".into(), purpose: "roof".into(), date, amount }
+}
+
+/// Returns the message of a call that has to be rejected before it starts.
+fn rejection(gift: Gift, expense: Expense) -> String {
+    match allocate(&roof(), &[gift], &[expense]) {
+        Err(stet::Error::Call(error)) if error.kind == stet::ErrorKind::InvalidArgument => {
+            error.to_string()
+        }
+        other => panic!("expected a rejection, and got {other:?}"),
+    }
+}
+
+#[test]
+fn the_largest_amounts_come_back_to_the_cent() {
+    let plan = allocate(&roof(), &[gift(i64::MAX - 1)], &[expense(i64::MAX)]).unwrap();
+    assert_eq!(plan.gifts[0].payments, [Payment { expense: 0, amount: i64::MAX - 1 }]);
+    assert_eq!(plan.general_total, 1);
+}
+
+#[test]
+fn a_problem_arrives_as_its_own_type_with_a_message() {
+    let error = allocate(&roof(), &[], &[expense(1), expense(1)]).unwrap_err();
+    assert!(matches!(&error, stet::Error::Failed(Problem::DuplicateExpense(id)) if id == "Slates"));
+    assert_eq!(error.to_string(), "the expense \"Slates\" is listed twice");
+}
+
+#[test]
+fn a_negative_amount_is_rejected() {
+    assert!(rejection(gift(-1), expense(1)).contains("an amount can't be negative"));
+    assert!(rejection(gift(1), expense(-1)).contains("an amount can't be negative"));
+}
+
+#[test]
+fn a_share_outside_0_to_1_is_rejected() {
+    for (numerator, denominator) in [(3, 2), (-1, 2), (0, 0), (-1, -2)] {
+        let gift = Gift { share: Share { numerator, denominator }, ..gift(1) };
+        assert!(rejection(gift, expense(1)).contains("a share has to be from 0 to 1"));
+    }
+}
+
+#[test]
+fn a_date_that_does_not_exist_is_rejected() {
+    let date = TimeDate { year: 2026, month: 2, day: 29 };
+    assert!(rejection(gift(1), Expense { date, ..expense(1) }).contains("expenses[0].date"));
+}
