@@ -49,6 +49,15 @@ pub fn Funding.pay(edit self, gift: Size, expense: Size, amount: Cents) {
   }
 }
 
+pub fn Funding.take_back(edit self, gift: Size, expense: Size, amount: Cents) {
+  edit payers = @payers[expense]
+  at = payers.find_where(payer => payer.gift == gift) else panic("only a payer takes money back")
+  payers[at].amount -= amount
+  if payers[at].amount == 0 { _ = payers.swap_remove(at) }
+  @unspent[gift] += amount
+  @unfunded[expense] += amount
+}
+
 // Leaves whatever is still unfunded to general funds.
 pub fn Funding.to_plan(self, books: Books) -> Plan {
   var reports = List<GiftReport>()

@@ -89,3 +89,40 @@ test "in a tie the narrower gift is used first, and then the one that's listed f
   gifts = [gift("cy", "building", 10), gift("bo", "roof", 10), gift("ann", "roof", 10)]
   expect allocate(church, gifts, [expense("tar", "roof", 15)]).spent() == [0, 10, 5]
 }
+
+test "an earlier choice is rearranged when that covers more" {
+  gifts = [Gift { ..gift("bo", "building", 100), last_day: day(12, 31) }, gift("ann", "roof", 100)]
+  expenses = [expense("tar", "roof", 100, day(1, 5)), expense("gas", "boiler", 70, day(2, 5))]
+  plan = allocate(church, gifts, expenses)
+  expect plan.general_total == 0
+
+  // Bo's gift expires, so it's still spent in full.
+  expect plan.payments(0) == [(0, 30), (1, 70)] and plan.payments(1) == [(0, 70)]
+}
+
+test "a gift makes way for a grant that can only pay a share" {
+  gifts = [
+    Gift { ..gift("ann", "youth", 100), last_day: day(5, 31) },
+    Gift { ..gift("grant", "youth", 900), last_day: day(6, 30), share: half },
+  ]
+
+  plan = allocate(church, gifts, [expense("bus", "camp", 100), expense("tent", "camp", 100)])
+  expect plan.payments(0) == [(0, 50), (1, 50)] and plan.general_total == 0
+}
+
+test "a chain of a thousand gifts all move along by one" {
+  dates = List.filled_by(1001, at => day(1, 1).plus_days(at) else panic("that's a date"))
+  var gifts = List.filled_by(1000, at => {
+    Gift { ..gift("{at}", "building", 5), first_day: dates[at], last_day: dates[at + 1] }
+  })
+
+  // Only the first expense is for the roof, and only the last is left when this gift's turn comes.
+  gifts.push(gift("ann", "roof", 9))
+  expenses = List.filled_by(1001, at => {
+    expense("{at}", if at == 0 { "roof" } else { "boiler" }, 5, dates[at])
+  })
+
+  plan = allocate(church, gifts, expenses)
+  expect plan.general_total == 0 and plan.payments(1000) == [(0, 5)]
+  for at in 0..1000 { expect plan.payments(at) == [(at + 1, 5)] }
+}
