@@ -1,0 +1,162 @@
+// Compares the library with two slow models, which share no code with it.
+
+import random
+import ./giftplan { allocate }
+import ./plan { Plan }
+import ./records { Expense, Gift, Purpose, Share }
+import ./samples { day }
+
+// A purpose's name is its path from the top, so the models need no tree.
+const paths: List<Text> = ["a/b/c/", "a/", "a/b/", "a/d/", "a/b/e/", "f/"]
+
+data Year { gifts: List<Gift>, expenses: List<Expense> }
+
+fn purposes() -> List<Purpose> {
+  paths.map(path => {
+    parent = paths.first_where(other => other.size == path.size - 2 and path.starts_with(other))
+    Purpose { name: path, parent }
+  })
+}
+
+fn random_year(edit rng: random.Rng, gift_count: Size, expense_count: Size, most: Int) -> Year {
+  var year = Year { gifts: [], expenses: [] }
+  for at in 0..gift_count {
+    first = 1 + rng.below(6)
+    last = first + rng.below(6)
+    denominator = 1 + rng.below(4)
+    year.gifts.push(Gift {
+      id: "{at}",
+      purpose: paths[if rng.below(2) == 0 { 1 } else { rng.below(paths.size) }],
+      amount: rng.below(2 * most + 1),
+      first_day: if rng.below(2) == 0 { none } else { day(first, 15) },
+      last_day: if rng.below(3) == 0 { none } else { day(last, 15) },
+      share: Share { numerator: max(denominator - rng.below(3), rng.below(2)), denominator },
+    })
+  }
+
+  for at in 0..expense_count {
+    year.expenses.push(Expense {
+      id: "{at}",
+      purpose: paths[rng.below(paths.size)],
+      date: day(1 + rng.below(8), 14 + rng.below(3)),
+      amount: rng.below(most + 1),
+    })
+  }
+
+  year
+}
+
+// The most that a donor's conditions let the gift pay toward the expense.
+fn limit(gift: Gift, expense: Expense) -> Int {
+  if not expense.purpose.starts_with(gift.purpose) { return 0 }
+  if not (gift.first_day else expense.date) <= expense.date { return 0 }
+  if not expense.date <= (gift.last_day else expense.date) { return 0 }
+  expense.amount * gift.share.numerator / gift.share.denominator
+}
+
+fn favored_first(gifts: [Gift]) -> List<Gift> {
+  gifts.sorted_by(gift => (gift.last_day else day(12, 31), -gift.purpose.size))
+}
+
+// Checks that the plan keeps every condition and adds up, and returns what each gift spends, with
+// the most favored first.
+fn checked_spending(year: Year, plan: Plan) -> List<Int> {
+  var funded = copy plan.general
+  expect plan.gifts.map(report => report.id) == year.gifts.map(gift => gift.id)
+  for at, report in plan.gifts {
+    expect report.spent + report.unspent == year.gifts[at].amount
+    expect report.spent == report.payments.sum(payment => payment.amount)
+    for n, payment in report.payments {
+      expect n == 0 or report.payments[n - 1].expense < payment.expense
+      expect 0 < payment.amount <= limit(year.gifts[at], year.expenses[payment.expense])
+      funded[payment.expense] += payment.amount
+    }
+  }
+
+  expect funded == year.expenses.map(expense => expense.amount)
+  expect plan.general_total == plan.general.sum()
+  favored_first(year.gifts).map(gift => plan.gifts.sum(report => {
+    if report.id == gift.id { Int(report.spent) } else { 0 }
+  }))
+}
+
+// Tries every amount for each pair of a gift and an expense, from this pair on. The best spends the
+// most in all, and then the most of the first gift, of the second, and so on.
+fn best_of_all(
+  year: Year,
+  pair: Int,
+  edit spent: List<Int>,
+  edit funded: List<Int>,
+) -> (Int, List<Int>) {
+  var best = (spent.sum(), copy spent)
+  if pair == spent.size * funded.size { return best }
+
+  (g, e) = (pair / funded.size, pair % funded.size)
+  left = min(year.gifts[g].amount - spent[g], year.expenses[e].amount - funded[e])
+  for amount in 0..=min(left, limit(year.gifts[g], year.expenses[e])) {
+    spent[g] += amount
+    funded[e] += amount
+    outcome = best_of_all(year, pair + 1, edit spent, edit funded)
+    if outcome > best { best = outcome }
+    spent[g] -= amount
+    funded[e] -= amount
+  }
+
+  best
+}
+
+test "in a tiny year, the plan is the best of all possible plans" (seed: u64) {
+  var rng = random.new(seed)
+  for _ in 0..10 {
+    year = random_year(edit rng, 3, 4, 3)
+    var spent = List.filled(3, 0), funded = List.filled(4, 0)
+    (_, best) =
+      best_of_all(Year { ..year, gifts: favored_first(year.gifts) }, 0, edit spent, edit funded)
+    expect checked_spending(year, allocate(purposes(), year.gifts, year.expenses)) == best
+  }
+}
+
+// The most that these gifts can spend, by the max-flow min-cut theorem. Each gift is held back
+// either by its own amount or by what the expenses let it pay, and this tries every such split.
+fn most_spendable(gifts: [Gift], expenses: [Expense]) -> Int {
+  var least = Int.max_value()
+  for split in 0..1 << gifts.size {
+    var bound = 0, allowed = List.filled(expenses.size, 0)
+    for g, gift in gifts {
+      if (split >> g) & 1 == 0 {
+        bound += gift.amount
+      } else {
+        for e, expense in expenses { allowed[e] += limit(gift, expense) }
+      }
+    }
+
+    for e, expense in expenses { bound += min(expense.amount, allowed[e]) }
+    least = min(least, bound)
+  }
+
+  least
+}
+
+test "in a larger year, each gift spends all that the more favored ones leave possible" (
+  seed: u64,
+) {
+  var rng = random.new(seed)
+  expense_count = 4 + rng.below(16)
+  most = [10, 1_000, 1_000_000_000_000][rng.below(3)]
+  year = random_year(edit rng, 7, expense_count, most)
+  spending = checked_spending(year, allocate(purposes(), year.gifts, year.expenses))
+  gifts = favored_first(year.gifts)
+  for count in 1..=gifts.size {
+    expect spending[..count].sum() == most_spendable(gifts[..count], year.expenses)
+  }
+}
+
+test "the order of the purposes and expenses doesn't change what a gift spends" (seed: u64) {
+  var rng = random.new(seed)
+  year = random_year(edit rng, 40, 100, 1_000)
+  var shuffled = copy year, tree = purposes()
+  rng.shuffle(edit shuffled.expenses)
+  rng.shuffle(edit tree)
+  expect checked_spending(year, allocate(purposes(), year.gifts, year.expenses))
+    == checked_spending(shuffled, allocate(tree, shuffled.gifts, shuffled.expenses))
+}
