@@ -1,0 +1,110 @@
+//! Runs years that are far larger than a church's, in shapes that make the search work hard. A slow
+//! search shows as a run that takes minutes. The test prints its times, with `--nocapture`.
+use std::time::Instant;
+use stet_giftplan::{allocate, Expense, Gift, Plan, Purpose, Share, TimeDate};
+
+const GIFTS: i64 = 2_000;
+const EXPENSES: i64 = 50_000;
+
+/// Purposes are numbered, with 0 at the top and four parts to each.
+const PURPOSES: i64 = 85;
+
+/// The test's year has 12 months of 28 days.
+const DAYS: i64 = 336;
+
+fn day(number: i64) -> TimeDate {
+    TimeDate { year: 2026, month: 1 + number / 28, day: 1 + number % 28 }
+}
+
+fn gift(id: i64, purpose: i64, amount: i64) -> Gift {
+    Gift::with_defaults(id.to_string(), purpose.to_string(), amount)
+}
+
+fn expense(id: i64, purpose: i64, on: i64, amount: i64) -> Expense {
+    Expense { id: id.to_string(), purpose: purpose.to_string(), date: day(on), amount }
+}
+
+struct Dice(u64);
+
+impl Dice {
+    fn below(&mut self, limit: i64) -> i64 {
+        self.0 = self.0.wrapping_mul(6364136223846793005).wrapping_add(1442695040888963407);
+        (self.0 >> 33) as i64 % limit
+    }
+}
+
+fn timed_plan(name: &str, gifts: &[Gift], expenses: &[Expense]) -> Plan {
+    let purposes: Vec<_> = (0..PURPOSES)
+        .map(|n| Purpose {
+            name: n.to_string(),
+            parent: (n > 0).then(|| ((n - 1) / 4).to_string()),
+        })
+        .collect();
+
+    let start = Instant::now();
+    let plan = allocate(&purposes, gifts, expenses).unwrap();
+    println!("{name}: {} gifts, {} expenses, {:.2?}", gifts.len(), expenses.len(), start.elapsed());
+
+    let mut funded = plan.general.clone();
+    for payment in plan.gifts.iter().flat_map(|report| &report.payments) {
+        funded[payment.expense] += payment.amount;
+    }
+    assert!(funded.into_iter().eq(expenses.iter().map(|expense| expense.amount)));
+    plan
+}
+
+/// The gifts add up to about as much as the expenses, which is when most has to be rearranged.
+fn mixed_year(name: &str, gift_count: i64, expense_count: i64, longest: i64) {
+    let mut dice = Dice(1);
+    let gifts: Vec<_> = (0..gift_count)
+        .map(|id| {
+            let first = dice.below(DAYS);
+            let last = first + dice.below(longest);
+            let among = [1, 5, 21, PURPOSES][dice.below(4) as usize];
+            Gift {
+                first_day: Some(day(first)),
+                last_day: (last < DAYS).then(|| day(last)),
+                share: Share { numerator: 1, denominator: 1 + dice.below(3) },
+                ..gift(id, dice.below(among), dice.below(100_000 * expense_count / gift_count))
+            }
+        })
+        .collect();
+    let expenses: Vec<_> = (0..expense_count)
+        .map(|id| expense(id, dice.below(PURPOSES), dice.below(DAYS), dice.below(100_000)))
+        .collect();
+    timed_plan(name, &gifts, &expenses);
+}
+
+#[test]
+fn gifts_with_all_kinds_of_conditions() {
+    mixed_year("a large church", 200, 5_000, DAYS);
+    mixed_year("long gifts", GIFTS, EXPENSES, DAYS);
+    mixed_year("short gifts, in long chains", GIFTS, EXPENSES, 10);
+}
+
+#[test]
+fn every_broad_gift_has_to_make_way_for_a_narrow_one() {
+    let each = 100 * EXPENSES / GIFTS;
+    let broad = (0..GIFTS / 2).map(|id| Gift { last_day: Some(day(9)), ..gift(id, 0, each) });
+    let narrow = (GIFTS / 2..GIFTS).map(|id| gift(id, 1, each));
+    let gifts: Vec<_> = broad.chain(narrow).collect();
+    let expenses: Vec<_> = (0..EXPENSES).map(|id| expense(id, 1 + id % 2, id % 2, 100)).collect();
+    assert_eq!(timed_plan("making way", &gifts, &expenses).general_total, 0);
+}
+
+#[test]
+fn many_small_gifts_pay_a_few_large_bills() {
+    let broad = (0..5_000).map(|id| Gift { last_day: Some(day(9)), ..gift(id, 0, 100) });
+    let narrow = (5_000..11_000).map(|id| gift(id, 1, 100));
+    let gifts: Vec<_> = broad.chain(narrow).collect();
+    let expenses = [expense(0, 1, 0, 500_000), expense(1, 2, 1, 500_001)];
+    assert_eq!(timed_plan("an appeal", &gifts, &expenses).general_total, 1);
+}
+
+#[test]
+fn every_gift_pays_a_little_of_every_expense() {
+    let share = Share { numerator: 1, denominator: 150 };
+    let gifts: Vec<_> = (0..200).map(|id| Gift { share, ..gift(id, 0, 400_000) }).collect();
+    let expenses: Vec<_> = (0..5_000).map(|id| expense(id, 1, id % DAYS, 15_000)).collect();
+    assert_eq!(timed_plan("small shares", &gifts, &expenses).general_total, 0);
+}
