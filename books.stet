@@ -1,6 +1,6 @@
 // Checks that the caller's records make sense together, and looks up the purposes that they name.
 
-import ./purpose_tree { PurposeTree }
+import ./purpose_tree { PurposeTree, is_at }
 import ./records { Expense, Gift, Problem, Purpose }
 
 pub type Books {
@@ -12,8 +12,17 @@ pub type Books {
   // Where each expense's purpose is in the tree.
   pub readonly expense_purposes: List<Size>,
 }
+  claim @gift_purposes.size == @gifts.size, @expense_purposes.size == @expenses.size
+  claim every g in 0..@gifts.size { is_at(@tree.purposes, @gifts[g].purpose, @gift_purposes[g]) }
+  claim every e in 0..@expenses.size {
+    is_at(@tree.purposes, @expenses[e].purpose, @expense_purposes[e])
+  }
 
 pub fn Books.new(purposes: [Purpose], gifts: [Gift], expenses: [Expense]) -> Books fails Problem {
+  claim if succeeds {
+    result.tree.purposes == purposes and result.gifts == gifts and result.expenses == expenses
+  }
+
   tree = PurposeTree(purposes)
   check_gifts(gifts)
   check_expenses(expenses)

@@ -1,13 +1,20 @@
 // Matches expenses to gifts that were given for particular purposes.
 
+import ./audit
 import ./books { Books }
 import ./plan { Plan }
 import ./records { Expense, Gift, Problem, Purpose }
+import ./rules
 import ./search
 
 // Finds which gifts should cover which expenses. The plan uses the least general money that the
 // gifts' conditions allow, and favors the gifts that expire soonest. Nothing is kept between calls.
 export fn allocate(purposes: [Purpose], gifts: [Gift], expenses: [Expense]) -> Plan fails Problem {
+  // Every donor's conditions are kept, and each expense is funded exactly once.
+  claim if succeeds { rules.is_valid(purposes, gifts, expenses, result) }
+
   books = Books(purposes, gifts, expenses)
-  search.fund(books).to_plan(books)
+  plan = search.fund(books).to_plan(books)
+  if not audit.is_valid(books, plan) { panic("the search made a plan that breaks a rule") }
+  plan
 }

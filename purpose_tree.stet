@@ -2,38 +2,82 @@
 
 import graph
 import ./records { Problem, Purpose }
+import ./rules
 
 pub type PurposeTree {
+  pub readonly purposes: [Purpose],
   positions: Map<Text, Size>,
   pub readonly parents: List<Size?>,
   // How many purposes are above each one.
   pub readonly depths: List<Size>,
 }
+  claim is_index_of(@positions, @purposes)
+  claim @parents.size == @purposes.size
+  claim every at in 0..@purposes.size { is_parent(@purposes, @purposes[at], @parents[at]) }
+
+// Whether there's a purpose with this name at this position.
+pub spec fn is_at(purposes: [Purpose], name: Str, at: Int) -> Bool {
+  0 <= at < purposes.size and purposes[at].name == name
+}
+
+spec fn is_index_of(positions: Map<Text, Size>, purposes: [Purpose]) -> Bool {
+  (every name, at in positions { is_at(purposes, name, at) })
+    and (every at in 0..purposes.size {
+      positions.get(purposes[at].name) is some(found) and found == at
+    })
+}
+
+spec fn is_parent(purposes: [Purpose], purpose: Purpose, parent: Size?) -> Bool {
+  name = purpose.parent else return parent is none
+  parent is some(at) and is_at(purposes, name, at)
+}
 
 // The purposes may be listed in any order.
 pub fn PurposeTree.new(purposes: [Purpose]) -> PurposeTree fails Problem {
+  claim if succeeds { result.purposes == purposes }
+
   positions = positions_by_name(purposes)
   var parents = List<Size?>()
   for purpose in purposes { parents.push(find_parent(positions, purpose)) }
-  PurposeTree { positions, parents, depths: measure_depths(purposes, parents) }
+  PurposeTree { purposes, positions, parents, depths: measure_depths(purposes, parents) }
 }
 
-pub fn PurposeTree.find(self, name: Str) -> Size? { @positions.get(name) }
+pub fn PurposeTree.find(self, name: Str) -> Size? {
+  claim if result is some(at) { is_at(@purposes, name, at) }
+
+  @positions.get(name)
+}
 
 // Returns whether `inner` is `outer` or a part of it, at any depth.
 pub fn PurposeTree.is_within(self, inner: Size, outer: Size) -> Bool {
+  require inner < @purposes.size, outer < @purposes.size
+  claim result
+    == rules.is_part_of(@purposes, @purposes[inner].name, @purposes[outer].name, @purposes.size)
+
   var at = inner
-  for _ in 0..@parents.size {
+  for steps in 0..@purposes.size {
+    invariant at < @purposes.size
+    invariant rules.is_part_of(
+      @purposes,
+      @purposes[at].name,
+      @purposes[outer].name,
+      @purposes.size - steps,
+    ) == rules.is_part_of(@purposes, @purposes[inner].name, @purposes[outer].name, @purposes.size)
+
     if at == outer { return true }
     at = @parents[at] else return false
   }
 
-  false
+  at == outer
 }
 
 fn positions_by_name(purposes: [Purpose]) -> Map<Text, Size> fails Problem {
+  claim if succeeds { is_index_of(result, purposes) }
+
   var positions = Map<Text, Size>()
   for at, purpose in purposes {
+    invariant is_index_of(positions, purposes[..at])
+
     if positions.has(purpose.name) { fail :duplicate_purpose(purpose.name) }
     positions[purpose.name] = at
   }

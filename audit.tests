@@ -1,0 +1,65 @@
+import ./plan { Payment }
+import ./records { Gift, Share }
+import ./samples { church, day, expense, gift }
+
+// Writes out a plan whose totals add up. Each gift has a list of (expense, amount).
+fn plan_of(books: Books, payments: [List<(Size, Cents)>]) -> Plan {
+  var reports = List<GiftReport>(), general = books.expenses.map(cost => cost.amount)
+  for g, pairs in payments {
+    spent = pairs.sum(((_, amount)) => amount)
+    for (e, amount) in pairs { general[e] -= amount }
+    reports.push(GiftReport {
+      id: books.gifts[g].id,
+      spent,
+      unspent: books.gifts[g].amount - spent,
+      payments: pairs.map(((e, amount)) => Payment { expense: e, amount }),
+    })
+  }
+
+  Plan { gifts: reports, general_total: general.sum(), general }
+}
+
+test "a payment outside a gift's purpose, dates or share is caught" {
+  gifts = [
+    Gift {
+      ..gift("grant", "youth", 900),
+      first_day: day(3, 1),
+      last_day: day(3, 1),
+      share: Share { numerator: 1, denominator: 2 },
+    },
+  ]
+
+  expenses = [
+    expense("bus", "camp", 101),
+    expense("tar", "roof", 100),
+    expense("early", "camp", 100, day(2, 28)),
+    expense("late", "camp", 100, day(3, 2)),
+  ]
+
+  books = Books(church, gifts, expenses)
+  expect is_valid(books, plan_of(books, [[(0, 50)]]))
+  expect not is_valid(books, plan_of(books, [[(0, 51)]]))
+  expect not is_valid(books, plan_of(books, [[(0, 50), (0, 1)]]))
+  expect not is_valid(books, plan_of(books, [[(each(1, 2, 3), 1)]]))
+}
+
+test "a plan that's out by a cent, or has a record missing, is caught" {
+  gifts = [gift("ann", "roof", 50)]
+  expenses = [expense("tar", "roof", 100)]
+  books = Books(church, gifts, expenses)
+  var plan = plan_of(books, [[(0, 30)]])
+  expect is_valid(books, plan)
+
+  match each(0..8) {
+    0 => plan.general_total += 1
+    1 => plan = Plan { ..plan, general: [71], general_total: 71 }
+    2 => plan.general.push(0)
+    3 => plan.gifts[0].unspent += 1
+    4 => plan.gifts[0] = GiftReport { ..plan.gifts[0], spent: 31, unspent: 19 }
+    5 => plan.gifts[0].payments[0].expense = 1
+    6 => plan.gifts[0].id = "bo"
+    else => plan = Plan { gifts: [], general: [100], general_total: 100 }
+  }
+
+  expect not is_valid(books, plan)
+}
