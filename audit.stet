@@ -57,7 +57,7 @@ fn funds_exactly(expenses: [Expense], plan: Plan) -> Bool {
 }
 
 // Adds what the gift pays toward each expense to that expense's total.
-fn add_payments(edit totals: List<Cents>, report: GiftReport) {
+pub fn add_payments(edit totals: List<Cents>, report: GiftReport) {
   claim totals.size == old totals.size
   claim every e in 0..totals.size { totals[e] == (old totals)[e] + rules.paid(report, e) }
 
@@ -76,7 +76,7 @@ fn add_payments(edit totals: List<Cents>, report: GiftReport) {
   }
 }
 
-fn is_allowed(books: Books, g: Size, e: Size, cents: i128) -> Bool {
+pub fn is_allowed(books: Books, g: Size, e: Size, cents: i128) -> Bool {
   require g < books.gifts.size, e < books.expenses.size, cents > 0
   claim result == rules.is_allowed(books.tree.purposes, books.gifts[g], books.expenses[e], cents)
 

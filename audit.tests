@@ -1,23 +1,5 @@
-import ./plan { Payment }
 import ./records { Gift, Share }
-import ./samples { church, day, expense, gift }
-
-// Writes out a plan whose totals add up. Each gift has a list of (expense, amount).
-fn plan_of(books: Books, payments: [List<(Size, Cents)>]) -> Plan {
-  var reports = List<GiftReport>(), general = books.expenses.map(cost => cost.amount)
-  for g, pairs in payments {
-    spent = pairs.sum(((_, amount)) => amount)
-    for (e, amount) in pairs { general[e] -= amount }
-    reports.push(GiftReport {
-      id: books.gifts[g].id,
-      spent,
-      unspent: books.gifts[g].amount - spent,
-      payments: pairs.map(((e, amount)) => Payment { expense: e, amount }),
-    })
-  }
-
-  Plan { gifts: reports, general_total: general.sum(), general }
-}
+import ./samples { church, day, expense, gift, plan_of }
 
 test "a payment outside a gift's purpose, dates or share is caught" {
   gifts = [

@@ -1,6 +1,5 @@
 // Matches expenses to gifts that were given for particular purposes.
 
-import ./audit
 import ./books { Books }
 import ./plan { Plan }
 import ./records { Expense, Gift, Problem, Purpose }
@@ -13,8 +12,12 @@ export fn allocate(purposes: [Purpose], gifts: [Gift], expenses: [Expense]) -> P
   // Every donor's conditions are kept, and each expense is funded exactly once.
   claim if succeeds { rules.is_valid(purposes, gifts, expenses, result) }
 
+  // No such plan uses less general money, or spends more of the gifts that expire soonest.
+  claim if succeeds { rules.is_cheapest(purposes, gifts, expenses, result) }
+  claim if succeeds { rules.favors_expiring(purposes, gifts, expenses, result) }
+
   books = Books(purposes, gifts, expenses)
-  plan = search.fund(books).to_plan(books)
-  if not audit.is_valid(books, plan) { panic("the search made a plan that breaks a rule") }
+  (plan, certificate) = search.best_plan(books)
+  if not certificate.shows_best(books, plan) { panic("the search made a plan that breaks a rule") }
   plan
 }

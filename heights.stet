@@ -5,10 +5,12 @@
 // to an unfunded expense, and no move goes down by more than one. So a path that only goes down is
 // as short as any. Heights only rise, so what one gift's search learns also speeds up the next.
 
+import ./certificate { Certificate, never_stuck }
+
 pub type Node = gift(Size) | expense(Size)
 
 // A stuck node has no path to an unfunded expense, and never will.
-type Standing = height(Size) | stuck
+type Standing = height(Size) | stuck(deadline: Int)
 
 pub type Heights {
   gift_count: Size,
@@ -30,8 +32,8 @@ pub fn Heights.get(self, node: Node) -> Size? {
 }
 
 // Lifts a node that has no move down to just above its lowest neighbor. `lowest` is none if all of
-// its neighbors are stuck.
-pub fn Heights.lift(edit self, node: Node, lowest: Size?) {
+// its neighbors are stuck. `deadline` is that of the gift that's being spent.
+pub fn Heights.lift(edit self, node: Node, lowest: Size?, deadline: Int) {
   before = @get(node) else panic("a stuck node is never visited")
   @counts[before] -= 1
   if lowest is some(height) {
@@ -39,16 +41,22 @@ pub fn Heights.lift(edit self, node: Node, lowest: Size?) {
     @counts.grow_to(height + 2, 0)
     @counts[height + 1] += 1
   } else {
-    @standings[@position(node)] = :stuck
+    @standings[@position(node)] = :stuck(deadline)
   }
 
-  if @counts[before] == 0 { @give_up_above(before) }
+  if @counts[before] == 0 { @give_up_above(before, deadline) }
+}
+
+pub fn Heights.certificate(self) -> Certificate {
+  stuck =
+    @standings.map(standing => if standing is :stuck(deadline) { deadline } else { never_stuck })
+  Certificate { gifts: stuck[..@gift_count], expenses: stuck[@gift_count..] }
 }
 
 // A path can't skip a height, so everything above an empty one is stuck.
-fn Heights.give_up_above(edit self, gap: Size) {
+fn Heights.give_up_above(edit self, gap: Size, deadline: Int) {
   for edit standing in @standings {
-    if standing is :height(height) and height > gap { standing = :stuck }
+    if standing is :height(height) and height > gap { standing = :stuck(deadline) }
   }
 
   @counts.truncate(gap + 1)

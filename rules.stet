@@ -1,6 +1,7 @@
 // The rules that a plan has to keep, in terms of just what the caller passes and gets back. Only
 // claims use these.
 
+import time { Date }
 import ./plan { GiftReport, Plan }
 import ./records { Expense, Gift, Purpose }
 
@@ -57,4 +58,40 @@ pub spec fn is_valid(purposes: [Purpose], gifts: [Gift], expenses: [Expense], pl
   plan.gifts.size == gifts.size
     and (every g in 0..gifts.size { honors_gift(purposes, gifts[g], expenses, plan.gifts[g]) })
     and funds_exactly(expenses, plan)
+}
+
+// No valid plan uses less general money.
+pub spec fn is_cheapest(
+  purposes: [Purpose],
+  gifts: [Gift],
+  expenses: [Expense],
+  plan: Plan,
+) -> Bool {
+  every rival: Plan {
+    if is_valid(purposes, gifts, expenses, rival) { plan.general_total <= rival.general_total }
+  }
+}
+
+// Whatever day you pick, no valid plan spends more of the gifts that expire by then.
+pub spec fn favors_expiring(
+  purposes: [Purpose],
+  gifts: [Gift],
+  expenses: [Expense],
+  plan: Plan,
+) -> Bool {
+  plan.gifts.size == gifts.size and every rival: Plan {
+    if is_valid(purposes, gifts, expenses, rival) {
+      every day: Date {
+        spent_of_expiring(gifts, rival, day) <= spent_of_expiring(gifts, plan, day)
+      }
+    }
+  }
+}
+
+pub spec fn spent_of_expiring(gifts: [Gift], plan: Plan, day: Date) -> Int {
+  require plan.gifts.size == gifts.size
+
+  range_list(0, gifts.size).sum(g => {
+    if gifts[g].last_day is some(last) and last <= day { plan.gifts[g].spent } else { 0 }
+  })
 }

@@ -1,6 +1,8 @@
 // Short ways for tests to write records.
 
 import time { Date }
+import ./books { Books }
+import ./plan { GiftReport, Payment, Plan }
 import ./records { Cents, Expense, Gift, Purpose }
 
 pub const church: List<Purpose> = [
@@ -20,4 +22,21 @@ pub fn gift(id: Str, purpose: Str, amount: Cents) -> Gift { Gift { id, purpose, 
 
 pub fn expense(id: Str, purpose: Str, amount: Cents, date: Date = day(3, 1)) -> Expense {
   Expense { id, purpose, date, amount }
+}
+
+// Writes out a plan whose totals add up. Each gift has a list of (expense, amount).
+pub fn plan_of(books: Books, payments: [List<(Size, Cents)>]) -> Plan {
+  var reports = List<GiftReport>(), general = books.expenses.map(cost => cost.amount)
+  for g, pairs in payments {
+    spent = pairs.sum(((_, amount)) => amount)
+    for (e, amount) in pairs { general[e] -= amount }
+    reports.push(GiftReport {
+      id: books.gifts[g].id,
+      spent,
+      unspent: books.gifts[g].amount - spent,
+      payments: pairs.map(((e, amount)) => Payment { expense: e, amount }),
+    })
+  }
+
+  Plan { gifts: reports, general_total: general.sum(), general }
 }

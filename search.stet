@@ -9,9 +9,11 @@
 // std's max_flow won't do here, since it has 32-bit capacities and can't carry on from a flow.
 
 import ./books { Books }
+import ./certificate { Certificate }
 import ./eligibility { Eligibility }
 import ./funding { Funding }
 import ./heights { Heights, Node }
+import ./plan { Plan }
 import ./priority
 import ./records { Cents }
 
@@ -24,7 +26,7 @@ type Search {
   tried: List<Size>,
 }
 
-pub fn fund(books: Books) -> Funding {
+pub fn best_plan(books: Books) -> (Plan, Certificate) {
   var search = Search {
     books,
     eligibility: Eligibility(books),
@@ -34,10 +36,11 @@ pub fn fund(books: Books) -> Funding {
   }
 
   for gift in priority.most_urgent_first(books) { search.spend(gift) }
-  search.funding
+  (search.funding.to_plan(books), search.heights.certificate())
 }
 
 fn Search.spend(edit self, gift: Size) {
+  deadline = priority.deadline(@books.gifts[gift])
   var path: List<Node> = [:gift(gift)]
   while @funding.unspent[gift] > 0 and @heights.get(:gift(gift)) is not none {
     node = path[path.size - 1]
@@ -47,7 +50,7 @@ fn Search.spend(edit self, gift: Size) {
     } else if @step_down(node) is some(next) {
       path.push(next)
     } else {
-      @heights.lift(node, @lowest_neighbor(node))
+      @heights.lift(node, @lowest_neighbor(node), deadline)
       if path.size > 1 { _ = path.pop() }
     }
   }

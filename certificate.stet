@@ -1,0 +1,65 @@
+// Evidence that no plan does better, which is much easier to check than the plan was to find.
+//
+// Pick a day. The gifts and expenses that were stuck by then form a bottleneck: those expenses are
+// fully funded, all by gifts that expire by that day, and those gifts pay all that they may of
+// every other expense. Any other gift that expires by then is used up. So no plan can spend more of
+// the gifts that expire by that day. In the terms of network flows, it's a minimum cut for each
+// day.
+
+import time { Date }
+import ./audit
+import ./books { Books }
+import ./plan { GiftReport, Payment, Plan }
+import ./priority { deadline, no_deadline }
+import ./records { Cents, Expense, Gift, Purpose }
+import ./rules
+
+part proofs/certificate
+
+// For each gift and expense, the deadline of the gift that was being spent when it became stuck, or
+// else `never_stuck`.
+pub data Certificate { gifts: List<Int>, expenses: List<Int> }
+
+pub const never_stuck = no_deadline + 1
+
+// Returns whether the plan is valid, and the certificate shows that it's the best.
+pub fn Certificate.shows_best(self, books: Books, plan: Plan) -> Bool {
+  claim if result {
+    rules.is_valid(books.tree.purposes, books.gifts, books.expenses, plan)
+      and rules.is_cheapest(books.tree.purposes, books.gifts, books.expenses, plan)
+      and rules.favors_expiring(books.tree.purposes, books.gifts, books.expenses, plan)
+  }
+
+  if not audit.is_valid(books, plan) { return false }
+  if @gifts.size != books.gifts.size or @expenses.size != books.expenses.size { return false }
+  for e, cents in plan.general {
+    if cents > 0 and @expenses[e] < never_stuck { return false }
+  }
+
+  for g, report in plan.gifts {
+    if not @fits_gift(books, g, report) { return false }
+  }
+
+  proof no_plan_does_better(books.tree.purposes, books.gifts, books.expenses, plan, self)
+  true
+}
+
+fn Certificate.fits_gift(self, books: Books, g: Size, report: GiftReport) -> Bool {
+  require g < books.gifts.size, g < @gifts.size, @expenses.size == books.expenses.size
+  claim if result {
+    fits_report(books.tree.purposes, books.gifts[g], books.expenses, report, @gifts[g], @expenses)
+  }
+
+  stuck = @gifts[g]
+  if report.unspent > 0 and stuck > deadline(books.gifts[g]) { return false }
+  if report.spent > 0 and stuck < deadline(books.gifts[g]) { return false }
+
+  var paid = List<Cents>.filled(books.expenses.size, 0)
+  audit.add_payments(edit paid, report)
+  for e, cents in paid {
+    if @expenses[e] < stuck and cents > 0 { return false }
+    if @expenses[e] > stuck and audit.is_allowed(books, g, e, i128(cents) + 1) { return false }
+  }
+
+  true
+}

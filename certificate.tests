@@ -1,0 +1,27 @@
+import ./samples { church, day, expense, gift, plan_of }
+
+// Tries every certificate for two gifts and two expenses. Only a number's place among the deadlines
+// matters, so these are all that differ.
+fn has_certificate(books: Books, plan: Plan) -> Bool {
+  soon = day(6, 30).day_number()
+  days = [soon - 1, soon, soon + 1, no_deadline, never_stuck]
+  pairs = days.flat_map(first => days.map(second => [first, second]))
+  pairs.any(
+    gifts => pairs.any(
+      expenses => Certificate { gifts: gifts[..], expenses: expenses[..] }.shows_best(books, plan)
+    )
+  )
+}
+
+test "only the best plan has a certificate" {
+  gifts = [Gift { ..gift("bo", "building", 10), last_day: day(6, 30) }, gift("ann", "roof", 10)]
+  expenses = [expense("tar", "roof", 10), expense("gas", "boiler", 7)]
+  books = Books(church, gifts, expenses)
+  expect has_certificate(books, plan_of(books, [[(0, 3), (1, 7)], [(0, 7)]]))
+
+  // This leaves a cent to general funds, though no gift could pay it without rearranging.
+  expect not has_certificate(books, plan_of(books, [[(0, 4), (1, 6)], [(0, 6)]]))
+
+  // This needs no general money, but lets a cent of Bo's gift expire.
+  expect not has_certificate(books, plan_of(books, [[(0, 2), (1, 7)], [(0, 8)]]))
+}

@@ -1,0 +1,266 @@
+// Why a plan that its certificate fits is the best.
+
+part of certificate
+
+// What `fits_gift` finds out about a gift that became stuck at `stuck`.
+spec fn fits_report(
+  purposes: [Purpose],
+  gift: Gift,
+  expenses: [Expense],
+  report: GiftReport,
+  stuck: Int,
+  expenses_stuck: [Int],
+) -> Bool {
+  expenses_stuck.size == expenses.size
+    and (report.unspent == 0 or stuck <= deadline(gift))
+    and (report.spent == 0 or stuck >= deadline(gift))
+    and (every e in 0..expenses.size { expenses_stuck[e] >= stuck or rules.paid(report, e) == 0 })
+    and every e in 0..expenses.size {
+      expenses_stuck[e] <= stuck
+        or not rules.is_allowed(purposes, gift, expenses[e], rules.paid(report, e) + 1)
+    }
+}
+
+spec fn fits_plan(
+  purposes: [Purpose],
+  gifts: [Gift],
+  expenses: [Expense],
+  plan: Plan,
+  stuck: Certificate,
+) -> Bool {
+  rules.is_valid(purposes, gifts, expenses, plan)
+    and stuck.gifts.size == gifts.size
+    and stuck.expenses.size == expenses.size
+    and (every e in 0..expenses.size { plan.general[e] == 0 or stuck.expenses[e] >= never_stuck })
+    and every g in 0..gifts.size {
+      fits_report(purposes, gifts[g], expenses, plan.gifts[g], stuck.gifts[g], stuck.expenses)
+    }
+}
+
+// What a gift pays toward the expenses that were stuck by this day.
+spec fn paid_inside(report: GiftReport, stuck: [Int], day: Int) -> Int {
+  range_list(0, stuck.size).sum(e => if stuck[e] <= day { rules.paid(report, e) } else { 0 })
+}
+
+spec fn spent_if_due(gift: Gift, report: GiftReport, day: Int) -> Int {
+  if deadline(gift) <= day { report.spent } else { 0 }
+}
+
+spec fn spent_when_due(gifts: [Gift], plan: Plan, day: Int) -> Int {
+  require plan.gifts.size == gifts.size
+
+  range_list(0, gifts.size).sum(g => spent_if_due(gifts[g], plan.gifts[g], day))
+}
+
+// A report's payments add up to the same when they're taken expense by expense.
+proof fn sum_by_expense(payments: [Payment], count: Int) {
+  require count >= 0, every payment in payments { payment.expense < count }
+  claim payments.sum(payment => payment.amount)
+    == range_list(0, count)
+      .sum(e => payments.sum(payment => if payment.expense == e { payment.amount } else { 0 }))
+
+  prove every payment in payments {
+    payment.amount
+      == range_list(0, count).sum(e => if payment.expense == e { payment.amount } else { 0 })
+  } by {
+    single_term(count, payment.expense, payment.amount)
+  }
+
+  sum_by_rows_or_columns(
+    payments,
+    range_list(0, count),
+    (payment, e) => if payment.expense == e { payment.amount } else { 0 },
+    payment => payment.amount,
+    e => payments.sum(payment => if payment.expense == e { payment.amount } else { 0 }),
+  )
+}
+
+proof fn single_term(count: Int, at: Int, amount: Int) {
+  require 0 <= at < count
+  claim range_list(0, count).sum(e => if at == e { amount } else { 0 }) == amount
+
+  sum_differs_at(range_list(0, count), at, e => if at == e { amount } else { 0 }, _ => 0)
+}
+
+proof fn spent_by_expense(
+  purposes: [Purpose],
+  gift: Gift,
+  expenses: [Expense],
+  report: GiftReport,
+) {
+  require rules.honors_gift(purposes, gift, expenses, report)
+  claim report.spent == range_list(0, expenses.size).sum(e => rules.paid(report, e))
+
+  sum_by_expense(report.payments, expenses.size)
+}
+
+// A rival can only spend more of a gift by paying more inside the bottleneck.
+proof fn gain_is_inside(
+  purposes: [Purpose],
+  gift: Gift,
+  expenses: [Expense],
+  ours: GiftReport,
+  theirs: GiftReport,
+  stuck: Int,
+  expenses_stuck: [Int],
+  day: Int,
+) {
+  require rules.honors_gift(purposes, gift, expenses, ours)
+  require rules.honors_gift(purposes, gift, expenses, theirs)
+  require fits_report(purposes, gift, expenses, ours, stuck, expenses_stuck)
+  claim spent_if_due(gift, theirs, day) - spent_if_due(gift, ours, day)
+    <= paid_inside(theirs, expenses_stuck, day) - paid_inside(ours, expenses_stuck, day)
+
+  spent_by_expense(purposes, gift, expenses, ours)
+  spent_by_expense(purposes, gift, expenses, theirs)
+  prove paid_inside(theirs, expenses_stuck, day) >= 0
+  if stuck > day {
+    prove paid_inside(ours, expenses_stuck, day) == 0
+  } else if deadline(gift) > day {
+    prove paid_inside(ours, expenses_stuck, day) <= ours.spent
+  } else {
+    prove every e in 0..expenses.size {
+      expenses_stuck[e] <= day or rules.paid(theirs, e) <= rules.paid(ours, e)
+    }
+
+    prove theirs.spent - paid_inside(theirs, expenses_stuck, day)
+      == range_list(0, expenses.size)
+        .sum(e => if expenses_stuck[e] <= day { 0 } else { rules.paid(theirs, e) })
+    prove ours.spent - paid_inside(ours, expenses_stuck, day)
+      == range_list(0, expenses.size)
+        .sum(e => if expenses_stuck[e] <= day { 0 } else { rules.paid(ours, e) })
+  }
+}
+
+// Gifts pay whatever general funds don't.
+proof fn total_inside(expenses: [Expense], plan: Plan, stuck: [Int], day: Int) {
+  require rules.funds_exactly(expenses, plan), stuck.size == expenses.size
+  claim plan.gifts.sum(report => paid_inside(report, stuck, day))
+    == range_list(0, expenses.size)
+      .sum(e => if stuck[e] <= day { expenses[e].amount - plan.general[e] } else { 0 })
+
+  inside_by_expense(plan.gifts, stuck, day)
+}
+
+proof fn inside_by_expense(reports: [GiftReport], stuck: [Int], day: Int) {
+  claim reports.sum(report => paid_inside(report, stuck, day))
+    == range_list(0, stuck.size)
+      .sum(e => if stuck[e] <= day { reports.sum(report => rules.paid(report, e)) } else { 0 })
+
+  if reports.size > 0 {
+    earlier = reports[..reports.size - 1]
+    inside_by_expense(earlier, stuck, day)
+    prove every e in 0..stuck.size {
+      reports.sum(report => rules.paid(report, e))
+        == earlier.sum(report => rules.paid(report, e)) + rules.paid(reports[reports.size - 1], e)
+    }
+  }
+}
+
+// The bottleneck's expenses are fully funded already, so a rival can't pay more inside it.
+proof fn no_gain(
+  purposes: [Purpose],
+  gifts: [Gift],
+  expenses: [Expense],
+  plan: Plan,
+  stuck: Certificate,
+  rival: Plan,
+  day: Int,
+) {
+  require fits_plan(purposes, gifts, expenses, plan, stuck)
+  require rules.is_valid(purposes, gifts, expenses, rival), day <= no_deadline
+  claim spent_when_due(gifts, rival, day) <= spent_when_due(gifts, plan, day)
+
+  total_inside(expenses, plan, stuck.expenses, day)
+  total_inside(expenses, rival, stuck.expenses, day)
+  prove rival.gifts.sum(report => paid_inside(report, stuck.expenses, day))
+    <= plan.gifts.sum(report => paid_inside(report, stuck.expenses, day))
+  prove every g in 0..gifts.size {
+    spent_if_due(gifts[g], rival.gifts[g], day) - spent_if_due(gifts[g], plan.gifts[g], day)
+      <= paid_inside(rival.gifts[g], stuck.expenses, day)
+        - paid_inside(plan.gifts[g], stuck.expenses, day)
+  } by {
+    gain_is_inside(
+      purposes,
+      gifts[g],
+      expenses,
+      plan.gifts[g],
+      rival.gifts[g],
+      stuck.gifts[g],
+      stuck.expenses,
+      day,
+    )
+  }
+
+  prove every n in 0..=gifts.size {
+    range_list(0, n).sum(g => spent_if_due(gifts[g], rival.gifts[g], day))
+        - range_list(0, n).sum(g => spent_if_due(gifts[g], plan.gifts[g], day))
+      <= rival.gifts[..n].sum(report => paid_inside(report, stuck.expenses, day))
+        - plan.gifts[..n].sum(report => paid_inside(report, stuck.expenses, day))
+  }
+}
+
+// So spending the most of all the gifts is the same as using the least general money.
+proof fn books_balance(purposes: [Purpose], gifts: [Gift], expenses: [Expense], plan: Plan) {
+  require rules.is_valid(purposes, gifts, expenses, plan)
+  claim spent_when_due(gifts, plan, no_deadline) + plan.general_total
+    == expenses.sum(expense => expense.amount)
+
+  prove every g in 0..gifts.size {
+    plan.gifts[g].spent == range_list(0, expenses.size).sum(e => rules.paid(plan.gifts[g], e))
+  } by {
+    spent_by_expense(purposes, gifts[g], expenses, plan.gifts[g])
+  }
+
+  sum_by_rows_or_columns(
+    plan.gifts,
+    range_list(0, expenses.size),
+    (report, e) => rules.paid(report, e),
+    report => report.spent,
+    e => expenses[e].amount - plan.general[e],
+  )
+  prove spent_when_due(gifts, plan, no_deadline) == plan.gifts.sum(report => report.spent)
+}
+
+proof fn deadlines_are_dates(gifts: [Gift], plan: Plan, day: Date) {
+  require plan.gifts.size == gifts.size
+  claim rules.spent_of_expiring(gifts, plan, day) == spent_when_due(gifts, plan, day.day_number())
+}
+
+proof fn no_plan_does_better(
+  purposes: [Purpose],
+  gifts: [Gift],
+  expenses: [Expense],
+  plan: Plan,
+  stuck: Certificate,
+) {
+  require fits_plan(purposes, gifts, expenses, plan, stuck)
+  claim rules.is_cheapest(purposes, gifts, expenses, plan)
+  claim rules.favors_expiring(purposes, gifts, expenses, plan)
+
+  prove every rival: Plan {
+    if rules.is_valid(purposes, gifts, expenses, rival) {
+      plan.general_total <= rival.general_total
+    }
+  } by {
+    no_gain(purposes, gifts, expenses, plan, stuck, rival, no_deadline)
+    books_balance(purposes, gifts, expenses, plan)
+    books_balance(purposes, gifts, expenses, rival)
+  }
+
+  prove every rival: Plan {
+    if rules.is_valid(purposes, gifts, expenses, rival) {
+      every day: Date {
+        rules.spent_of_expiring(gifts, rival, day) <= rules.spent_of_expiring(gifts, plan, day)
+      }
+    }
+  } by {
+    prove every day: Date {
+      rules.spent_of_expiring(gifts, rival, day) <= rules.spent_of_expiring(gifts, plan, day)
+    } by {
+      no_gain(purposes, gifts, expenses, plan, stuck, rival, day.day_number())
+      deadlines_are_dates(gifts, plan, day)
+      deadlines_are_dates(gifts, rival, day)
+    }
+  }
+}
