@@ -45,7 +45,6 @@ fn funds_exactly(expenses: [Expense], plan: Plan) -> Bool {
   if plan.general.size != expenses.size or plan.general_total != plan.general.sum() { return false }
   var funded = copy plan.general
   for g, report in plan.gifts {
-    invariant funded.size == expenses.size
     invariant every e in 0..expenses.size {
       funded[e] == plan.gifts[..g].sum(earlier => rules.paid(earlier, e)) + plan.general[e]
     }
@@ -61,19 +60,7 @@ pub fn add_payments(edit totals: List<Cents>, report: GiftReport) {
   claim totals.size == old totals.size
   claim every e in 0..totals.size { totals[e] == (old totals)[e] + rules.paid(report, e) }
 
-  for at, payment in report.payments {
-    invariant totals.size == old totals.size
-    invariant every e in 0..totals.size {
-      totals[e]
-        == (old totals)[e] + report.payments[..at].sum(each_one => if each_one.expense == e {
-          each_one.amount
-        } else {
-          0
-        })
-    }
-
-    totals[payment.expense] += payment.amount
-  }
+  for payment in report.payments { totals[payment.expense] += payment.amount }
 }
 
 pub fn is_allowed(books: Books, g: Size, e: Size, cents: i128) -> Bool {

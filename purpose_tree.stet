@@ -56,7 +56,6 @@ pub fn PurposeTree.is_within(self, inner: Size, outer: Size) -> Bool {
 
   var at = inner
   for steps in 0..@purposes.size {
-    invariant at < @purposes.size
     invariant rules.is_part_of(
       @purposes,
       @purposes[at].name,
@@ -76,8 +75,6 @@ fn positions_by_name(purposes: [Purpose]) -> Map<Text, Size> fails Problem {
 
   var positions = Map<Text, Size>()
   for at, purpose in purposes {
-    invariant is_index_of(positions, purposes[..at])
-
     if positions.has(purpose.name) { fail :duplicate_purpose(purpose.name) }
     positions[purpose.name] = at
   }

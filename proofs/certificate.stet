@@ -78,8 +78,6 @@ proof fn sum_by_expense(payments: [Payment], count: Int) {
 proof fn single_term(count: Int, at: Int, amount: Int) {
   require 0 <= at < count
   claim range_list(0, count).sum(e => if at == e { amount } else { 0 }) == amount
-
-  sum_differs_at(range_list(0, count), at, e => if at == e { amount } else { 0 }, _ => 0)
 }
 
 proof fn spent_by_expense(
@@ -150,10 +148,6 @@ proof fn inside_by_expense(reports: [GiftReport], stuck: [Int], day: Int) {
   if reports.size > 0 {
     earlier = reports[..reports.size - 1]
     inside_by_expense(earlier, stuck, day)
-    prove every e in 0..stuck.size {
-      reports.sum(report => rules.paid(report, e))
-        == earlier.sum(report => rules.paid(report, e)) + rules.paid(reports[reports.size - 1], e)
-    }
   }
 }
 
@@ -259,6 +253,8 @@ proof fn no_plan_does_better(
       rules.spent_of_expiring(gifts, rival, day) <= rules.spent_of_expiring(gifts, plan, day)
     } by {
       no_gain(purposes, gifts, expenses, plan, stuck, rival, day.day_number())
+
+      // Both sides of the comparison go from day numbers back to dates.
       deadlines_are_dates(gifts, plan, day)
       deadlines_are_dates(gifts, rival, day)
     }
