@@ -126,3 +126,24 @@ test "a chain of a thousand gifts all move along by one" {
   expect plan.general_total == 0 and plan.payments(1000) == [(0, 5)]
   for at in 0..1000 { expect plan.payments(at) == [(at + 1, 5)] }
 }
+
+test "a gift reaches the bottom of a very deep tree" {
+  purposes = List.filled_by(20_000, at => {
+    Purpose { name: "{at}", parent: if at == 0 { none } else { "{at - 1}" } }
+  })
+
+  plan = allocate(purposes, [gift("ann", "0", 9)], [expense("tar", "19999", 4)])
+  expect plan.payments(0) == [(0, 4)]
+}
+
+test "gifts may add up to more than an Int holds" {
+  most = Int.max_value()
+  gifts = [gift("ann", "roof", most), gift("bo", "building", most), gift("cy", "building", most)]
+  expenses = [expense("dome", "roof", most - 1), expense("gas", "boiler", 1)]
+  expect allocate(church, gifts, expenses).spent() == [most - 1, 1, 0]
+}
+
+test "a gift pays its earliest expenses first, if nothing needs rearranging" {
+  expenses = [expense("tar", "roof", 10, day(9, 1)), expense("nails", "roof", 10, day(2, 1))]
+  expect allocate(church, [gift("ann", "roof", 13)], expenses).payments(0) == [(0, 3), (1, 10)]
+}
