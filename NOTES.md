@@ -18,3 +18,20 @@
 5. No plan that keeps the donors' conditions uses less general money.
 6. Gifts that expire soonest are used first: whatever day you pick, no such plan spends more of the
    gifts that expire by then.
+
+## Other rules that a user would notice
+- A gift with no last day is used after all that have one.
+- Among gifts that expire together, the one whose purpose is deeper in the tree is used first, since
+  what's then left over is easier to use. After that, the one that's listed first is.
+- A gift pays its earliest unfunded expenses first, but may then be moved to make way for another.
+- A gift has one purpose. For "the roof or the boiler", put both under one parent.
+- An expense that's booked to "building" can't be paid by a gift for "roof".
+- Every expense needs a listed purpose, even one that no gift is for, so that a misspelling can't
+  quietly cost general money. There may be several purposes at the top.
+- Names and ids are compared exactly, including their case. A gift and an expense may share an id.
+- Amounts and shares of zero are accepted. A report never lists a payment of zero.
+- A gift whose last day is before its first is refused, and so are expenses that add up to more than
+  2^63 - 1 cents.
+- The library doesn't know today's date, so `unspent` includes money that has expired. What becomes
+  of that is for the caller's books.
+- Each call plans afresh, so adding an expense may change which gift pays for an earlier one.

@@ -1,3 +1,85 @@
 # giftplan
 
-A library for Rust that matches a church's expenses to gifts given for particular purposes.
+A library for Rust that matches a church's expenses to gifts given for particular purposes. It frees
+as much general money as the donors' conditions allow, and uses the gifts that expire soonest first.
+You pass in the purposes, the gifts and the year's expenses, and get back a report for each gift and
+the cost that's left to general funds. It keeps nothing between calls.
+
+## Use it
+Build the crate, and run the small caller in hosts/rust:
+
+    stet release giftplan.stet --lib rust -o dist/rust
+    cargo run --manifest-path hosts/rust/Cargo.toml
+
+In your own program, add the dependency `stet_giftplan = { path = "dist/rust" }`, with the path as
+seen from your Cargo.toml.
+
+```rust
+use stet_giftplan::{allocate, Expense, Gift, Purpose, Share, TimeDate};
+
+fn main() -> Result<(), Box<dyn std::error::Error>> {
+    let purposes = [
+        Purpose { name: "youth".into(), parent: None },
+        Purpose { name: "camp".into(), parent: Some("youth".into()) },
+    ];
+    let gifts = [Gift {
+        id: "Youth grant".into(),
+        purpose: "youth".into(),
+        amount: 1_000_00,
+        first_day: None,
+        last_day: Some(TimeDate { year: 2026, month: 6, day: 30 }),
+        share: Share { numerator: 1, denominator: 2 },
+    }];
+    let expenses = [Expense {
+        id: "Tents".into(),
+        purpose: "camp".into(),
+        date: TimeDate { year: 2026, month: 4, day: 18 },
+        amount: 640_25,
+    }];
+
+    let plan = allocate(&purposes, &gifts, &expenses)?;
+    for report in &plan.gifts {
+        for payment in &report.payments {
+            // Youth grant pays 32012 toward Tents
+            println!("{} pays {} toward {}", report.id, payment.amount, expenses[payment.expense].id);
+        }
+    }
+    println!("General funds pay {}", plan.general_total); // 32013
+    Ok(())
+}
+```
+
+- Amounts are in cents. A gift's `amount` is what there is to spend, so next year pass its `unspent`.
+- A gift may pay for its purpose and any part of it, for expenses dated from `first_day` to
+  `last_day`, both included. Its `share` is the most that it pays of each expense, rounded down.
+- `plan.gifts` and `plan.general` are in the order of your gifts and your expenses.
+- Records that don't fit together, such as an id that's listed twice or a purpose that isn't listed,
+  give `stet::Error::Failed(Problem)`, which names the record. A negative amount, a share outside 0
+  to 1 or a date that doesn't exist gives `stet::Error::Call`.
+
+A year of 200 gifts and 5,000 expenses takes about 10 ms, and one of 2,000 and 50,000 about a second.
+
+## What's proved, and what's tested
+**These rules are checked on every call.** The check is proved never to pass a plan that breaks one,
+so you'd get an error in place of such a plan. rules.stet has their exact wording.
+- No gift is spent outside its purpose, dates or share, or beyond its amount. Its payments add up to
+  what its report says is spent, and that and the unspent part add up to the gift.
+- Gifts and general funds together pay each expense's exact amount.
+- No plan that keeps those rules uses less general money.
+- Whatever day you pick, no such plan spends more of the gifts that expire by then.
+
+**These are only tested:**
+- That the search always ends with a plan that passes the check. It's compared with every possible
+  plan for tiny years, and with a min-cut formula for larger ones.
+- Which of two gifts that expire together is used first, and the order of a report's payments.
+- Which input is refused, and how values pass to and from Rust.
+
+## Where things are
+| File | What it has |
+|-|-|
+| giftplan.stet | `allocate` and its claims |
+| records.stet, plan.stet | What's passed in, and what comes back |
+| books.stet, purpose_tree.stet | The checks on input |
+| search.stet | The search, which uses priority, eligibility, funding and heights |
+| audit.stet, certificate.stet | The check that a plan is valid and the best, with lemmas in proofs/ |
+| hosts/rust/ | The small caller and its tests, which test/hosts.sh runs |
