@@ -64,6 +64,7 @@ A year of 200 gifts and 5,000 expenses takes about 10 ms, and one of 2,000 and 5
 so you'd get an error in place of such a plan. rules.stet has their exact wording.
 - No gift is spent outside its purpose, dates or share, or beyond its amount. Its payments add up to
   what its report says is spent, and that and the unspent part add up to the gift.
+- A report lists no payment of zero and no expense twice, and is in the order of your expenses.
 - Gifts and general funds together pay each expense's exact amount.
 - No plan that keeps those rules uses less general money.
 - Whatever day you pick, no such plan spends more of the gifts that expire by then.
@@ -71,7 +72,7 @@ so you'd get an error in place of such a plan. rules.stet has their exact wordin
 **These are only tested:**
 - That the search always ends with a plan that passes the check. It's compared with every possible
   plan for tiny years, and with a min-cut formula for larger ones.
-- Which of two gifts that expire together is used first, and the order of a report's payments.
+- Which of two gifts that expire together is used first.
 - Which input is refused, and how values pass to and from Rust.
 
 ## Where things are

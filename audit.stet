@@ -9,14 +9,26 @@ import ./rules
 pub fn is_valid(books: Books, plan: Plan) -> Bool {
   claim if result {
     rules.is_valid(books.tree.purposes, books.gifts, books.expenses, plan)
+      and every report in plan.gifts { rules.is_tidy(report) }
   }
 
   if plan.gifts.size != books.gifts.size { return false }
   for g, report in plan.gifts {
-    if not honors_gift(books, g, report) { return false }
+    if not is_tidy(report) or not honors_gift(books, g, report) { return false }
   }
 
   funds_exactly(books.expenses, plan)
+}
+
+fn is_tidy(report: GiftReport) -> Bool {
+  claim result == rules.is_tidy(report)
+
+  for at, payment in report.payments {
+    if payment.amount == 0 { return false }
+    if at > 0 and report.payments[at - 1].expense >= payment.expense { return false }
+  }
+
+  true
 }
 
 fn honors_gift(books: Books, g: Size, report: GiftReport) -> Bool {

@@ -25,6 +25,16 @@ test "a payment outside a gift's purpose, dates or share is caught" {
   expect not is_valid(books, plan_of(books, [[(each(1, 2, 3), 1)]]))
 }
 
+test "a payment of zero, an expense listed twice and payments out of order are caught" {
+  gifts = [gift("ann", "roof", 50)]
+  expenses = [expense("tar", "roof", 10), expense("nails", "roof", 10), expense("lead", "roof", 10)]
+  books = Books(church, gifts, expenses)
+  expect is_valid(books, plan_of(books, [[(0, 4), (2, 6)]]))
+  expect not is_valid(books, plan_of(books, [[(0, 4), (1, 0), (2, 6)]]))
+  expect not is_valid(books, plan_of(books, [[(0, 4), (2, 5), (2, 1)]]))
+  expect not is_valid(books, plan_of(books, [[(2, 6), (0, 4)]]))
+}
+
 test "a plan that's out by a cent, or has a record missing, is caught" {
   gifts = [gift("ann", "roof", 50)]
   expenses = [expense("tar", "roof", 100)]

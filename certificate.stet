@@ -28,6 +28,7 @@ pub fn Certificate.shows_best(self, books: Books, plan: Plan) -> Bool {
     rules.is_valid(books.tree.purposes, books.gifts, books.expenses, plan)
       and rules.is_cheapest(books.tree.purposes, books.gifts, books.expenses, plan)
       and rules.favors_expiring(books.tree.purposes, books.gifts, books.expenses, plan)
+      and every report in plan.gifts { rules.is_tidy(report) }
   }
 
   if not audit.is_valid(books, plan) { return false }

@@ -12,6 +12,11 @@ export fn allocate(purposes: [Purpose], gifts: [Gift], expenses: [Expense]) -> P
   // Every donor's conditions are kept, and each expense is funded exactly once.
   claim if succeeds { rules.is_valid(purposes, gifts, expenses, result) }
 
+  // A report lists each expense that its gift pays toward once, in order, and no others.
+  claim if succeeds {
+    every report in result.gifts { rules.is_tidy(report) }
+  }
+
   // No such plan uses less general money, or spends more of the gifts that expire soonest.
   claim if succeeds { rules.is_cheapest(purposes, gifts, expenses, result) }
   claim if succeeds { rules.favors_expiring(purposes, gifts, expenses, result) }

@@ -60,6 +60,17 @@ pub spec fn is_valid(purposes: [Purpose], gifts: [Gift], expenses: [Expense], pl
     and funds_exactly(expenses, plan)
 }
 
+// A report lists no payment of zero and no expense twice, and follows the order of the expenses.
+// This isn't a part of `is_valid`, so the plan has to beat even a rival that's written untidily.
+pub spec fn is_tidy(report: GiftReport) -> Bool {
+  (every payment in report.payments { payment.amount > 0 })
+    and every later in 0..report.payments.size {
+      every earlier in 0..later {
+        report.payments[earlier].expense < report.payments[later].expense
+      }
+    }
+}
+
 // No valid plan uses less general money.
 pub spec fn is_cheapest(
   purposes: [Purpose],
