@@ -55,13 +55,16 @@ fn main() -> Result<(), Box<dyn std::error::Error>> {
 - `plan.gifts` and `plan.general` are in the order of your gifts and your expenses.
 - Records that don't fit together, such as an id that's listed twice or a purpose that isn't listed,
   give `stet::Error::Failed(Problem)`, which names the record. A negative amount, a share outside 0
-  to 1 or a date that doesn't exist gives `stet::Error::Call`.
+  to 1 or a date that doesn't exist gives `stet::Error::Call`, whose `kind` is `InvalidArgument`.
+- Each plan is checked before it's returned. One that failed would give `stet::Error::Call`, with the
+  `kind` `Aborted` and the message "the search made a plan that breaks a rule". That would be a bug
+  in the library and not in your records. Your program carries on, and may call again.
 
 A year of 200 gifts and 5,000 expenses takes about 10 ms, and one of 2,000 and 50,000 about a second.
 
 ## What's proved, and what's tested
 **These rules are checked on every call.** The check is proved never to pass a plan that breaks one,
-so you'd get an error in place of such a plan. rules.stet has their exact wording.
+so you'd get `Aborted` in place of such a plan. rules.stet has their exact wording.
 - No gift is spent outside its purpose, dates or share, or beyond its amount. Its payments add up to
   what its report says is spent, and that and the unspent part add up to the gift.
 - A report lists no payment of zero and no expense twice, and is in the order of your expenses.

@@ -57,3 +57,18 @@ fn a_date_that_does_not_exist_is_rejected() {
     let date = TimeDate { year: 2026, month: 2, day: 29 };
     assert!(rejection(gift(1), Expense { date, ..expense(1) }).contains("expenses[0].date"));
 }
+
+#[test]
+#[ignore = "needs the broken search that test/failed_check.sh builds"]
+fn a_plan_that_fails_the_check_aborts_just_that_call() {
+    match allocate(&roof(), &[gift(5)], &[expense(3)]) {
+        Err(stet::Error::Call(error)) => {
+            assert_eq!(error.kind, stet::ErrorKind::Aborted);
+            assert!(error.to_string().contains("the search made a plan that breaks a rule"));
+        }
+        other => panic!("expected an abort, and got {other:?}"),
+    }
+
+    // With no gifts, even the broken search finds the best plan.
+    assert_eq!(allocate(&roof(), &[], &[expense(3)]).unwrap().general_total, 3);
+}
