@@ -1,4 +1,4 @@
-// Compares the library with two slow models, which share no code with it.
+// Compares the library with three slow models, which share no code with it.
 
 import random
 import ./giftplan { allocate }
@@ -6,27 +6,43 @@ import ./plan { Plan }
 import ./records { Expense, Gift, Purpose, Share }
 import ./samples { day }
 
-// A purpose's name is its path from the top, so the models need no tree.
-const paths: List<Text> = ["a/b/c/", "a/", "a/b/", "a/d/", "a/b/e/", "f/"]
+data Year { purposes: List<Purpose>, gifts: List<Gift>, expenses: List<Expense> }
 
-data Year { gifts: List<Gift>, expenses: List<Expense> }
+fn Year.plan(self) -> Plan { allocate(@purposes, @gifts, @expenses) }
 
-fn purposes() -> List<Purpose> {
-  paths.map(path => {
-    parent = paths.first_where(other => other.size == path.size - 2 and path.starts_with(other))
-    Purpose { name: path, parent }
-  })
+// Anything from one chain to a flat list. A purpose's name is its path from the top, with a letter
+// for each level, so the models need no tree.
+fn random_purposes(edit rng: random.Rng, count: Size) -> List<Purpose> {
+  reach = 1 + rng.below(count)
+  tops = [0, 0, 2, 9][rng.below(4)]
+  var purposes: List<Purpose> = [Purpose { name: "a" }]
+  for at in 1..count {
+    letter = "abcdefghijklmnopqrstuvwxyz"[at..at + 1]
+    above = purposes[max(0, at - 1 - rng.below(reach))].name
+    purposes.push(
+      if rng.below(10) < tops {
+        Purpose { name: letter }
+      } else {
+        Purpose { name: "{above}{letter}", parent: some(above) }
+      }
+    )
+  }
+
+  purposes
 }
 
 fn random_year(edit rng: random.Rng, gift_count: Size, expense_count: Size, most: Int) -> Year {
-  var year = Year { gifts: [], expenses: [] }
+  count = 1 + rng.below(min(2 * gift_count, 26))
+  purposes = random_purposes(edit rng, count)
+  var year = Year { purposes, gifts: [], expenses: [] }
+  rng.shuffle(edit year.purposes)
   for at in 0..gift_count {
     first = 1 + rng.below(6)
     last = first + rng.below(6)
     denominator = 1 + rng.below(4)
     year.gifts.push(Gift {
       id: "{at}",
-      purpose: paths[if rng.below(2) == 0 { 1 } else { rng.below(paths.size) }],
+      purpose: purposes[if rng.below(3) == 0 { 0 } else { rng.below(count) }].name,
       amount: rng.below(2 * most + 1),
       first_day: if rng.below(2) == 0 { none } else { day(first, 15) },
       last_day: if rng.below(3) == 0 { none } else { day(last, 15) },
@@ -37,7 +53,7 @@ fn random_year(edit rng: random.Rng, gift_count: Size, expense_count: Size, most
   for at in 0..expense_count {
     year.expenses.push(Expense {
       id: "{at}",
-      purpose: paths[rng.below(paths.size)],
+      purpose: purposes[rng.below(count)].name,
       date: day(1 + rng.below(8), 14 + rng.below(3)),
       amount: rng.below(most + 1),
     })
@@ -112,7 +128,7 @@ test "in a tiny year, the plan is the best of all possible plans" (seed: u64) {
     var spent = List.filled(3, 0), funded = List.filled(4, 0)
     (_, best) =
       best_of_all(Year { ..year, gifts: favored_first(year.gifts) }, 0, edit spent, edit funded)
-    expect checked_spending(year, allocate(purposes(), year.gifts, year.expenses)) == best
+    expect checked_spending(year, year.plan()) == best
   }
 }
 
@@ -144,19 +160,69 @@ test "in a larger year, each gift spends all that the more favored ones leave po
   expense_count = 4 + rng.below(16)
   most = [10, 1_000, 1_000_000_000_000][rng.below(3)]
   year = random_year(edit rng, 7, expense_count, most)
-  spending = checked_spending(year, allocate(purposes(), year.gifts, year.expenses))
+  spending = checked_spending(year, year.plan())
   gifts = favored_first(year.gifts)
   for count in 1..=gifts.size {
     expect spending[..count].sum() == most_spendable(gifts[..count], year.expenses)
   }
 }
 
+// Sends up to `most` from a node to the last one, by any path that has room. Returns what it sent.
+fn send(edit room: List<List<Int>>, edit seen: List<Bool>, node: Size, most: Int) -> Int {
+  if node == room.size - 1 { return most }
+  seen[node] = true
+  for next in reverse 0..room.size {
+    if seen[next] or room[node][next] == 0 { continue }
+    limit_here = min(most, room[node][next])
+    sent = send(edit room, edit seen, next, limit_here)
+    room[node][next] -= sent
+    room[next][node] += sent
+    if sent > 0 { return sent }
+  }
+
+  0
+}
+
+// What each gift spends when they take turns, by the textbook maximum flow on a table of all pairs.
+// The nodes are the gifts, then the expenses, and then one that all the money ends at.
+fn spending_in_turn(gifts: [Gift], expenses: [Expense]) -> List<Int> {
+  end = gifts.size + expenses.size
+  var room = List.filled(end + 1, List.filled(end + 1, 0))
+  for e, expense in expenses {
+    room[gifts.size + e][end] = expense.amount
+    for g, gift in gifts { room[g][gifts.size + e] = limit(gift, expense) }
+  }
+
+  var spent = List.filled(gifts.size, 0)
+  for g, gift in gifts {
+    loop {
+      var seen = List.filled(end + 1, false)
+      sent = send(edit room, edit seen, g, gift.amount - spent[g])
+      if sent == 0 { break }
+      spent[g] += sent
+    }
+  }
+
+  spent
+}
+
+test "with dozens of gifts, each spends what a textbook maximum flow gives it" (seed: u64) {
+  var rng = random.new(seed)
+  gift_count = 8 + rng.below(53)
+
+  // Most has to be rearranged when the gifts add up to about as much as the expenses.
+  expense_count = gift_count + rng.below(2 * gift_count)
+  most = [3, 20, 1_000][rng.below(3)]
+  year = random_year(edit rng, gift_count, expense_count, most)
+  expect checked_spending(year, year.plan())
+    == spending_in_turn(favored_first(year.gifts), year.expenses)
+}
+
 test "the order of the purposes and expenses doesn't change what a gift spends" (seed: u64) {
   var rng = random.new(seed)
   year = random_year(edit rng, 40, 100, 1_000)
-  var shuffled = copy year, tree = purposes()
+  var shuffled = copy year
   rng.shuffle(edit shuffled.expenses)
-  rng.shuffle(edit tree)
-  expect checked_spending(year, allocate(purposes(), year.gifts, year.expenses))
-    == checked_spending(shuffled, allocate(tree, shuffled.gifts, shuffled.expenses))
+  rng.shuffle(edit shuffled.purposes)
+  expect checked_spending(year, year.plan()) == checked_spending(shuffled, shuffled.plan())
 }
