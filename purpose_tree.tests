@@ -31,3 +31,28 @@ test "purposes that don't form a tree are refused" {
     part("attic", "roof"),
   ]) fails :circular_purpose("roof")
 }
+
+test "however four purposes are linked, they get their depths or one on a circle is named" {
+  links = [each(-1..4), each(-1..4), each(-1..4), each(-1..4)]
+  purposes = List.filled_by(4, at => {
+    if links[at] < 0 { Purpose { name: "{at}" } } else { part("{at}", "{links[at]}") }
+  })
+
+  // What's passed on the way up from each purpose, in at most four steps.
+  above = List.filled_by(4, start => {
+    var passed = List<Int>(), at = links[start]
+    while at >= 0 and passed.size < 4 {
+      passed.push(at)
+      at = links[at]
+    }
+
+    passed
+  })
+
+  tree = PurposeTree(purposes) catch problem {
+    expect [0, 1, 2, 3].any(at => above[at].has(at) and problem == :circular_purpose("{at}"))
+    return
+  }
+
+  expect tree.depths == above.map(passed => passed.size) and tree.depths.all(depth => depth < 4)
+}
