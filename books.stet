@@ -1,5 +1,6 @@
 // Checks that the caller's records make sense together, and looks up the purposes that they name.
 
+import ./input_rules
 import ./purpose_tree { PurposeTree, is_at }
 import ./records { Expense, Gift, Problem, Purpose }
 
@@ -17,11 +18,16 @@ pub type Books {
   claim every e in 0..@expenses.size {
     is_at(@tree.purposes, @expenses[e].purpose, @expense_purposes[e])
   }
+  claim every gift in @gifts { not input_rules.ends_before_it_starts(gift) }
+  claim not input_rules.is_too_large(@expenses)
 
 pub fn Books.new(purposes: [Purpose], gifts: [Gift], expenses: [Expense]) -> Books fails Problem {
   claim if succeeds {
     result.tree.purposes == purposes and result.gifts == gifts and result.expenses == expenses
   }
+
+  claim succeeds == input_rules.fit_together(purposes, gifts, expenses)
+  claim if fails problem { input_rules.records_have(purposes, gifts, expenses, problem) }
 
   tree = PurposeTree(purposes)
   check_gifts(gifts)
@@ -43,8 +49,16 @@ pub fn Books.new(purposes: [Purpose], gifts: [Gift], expenses: [Expense]) -> Boo
 }
 
 fn check_gifts(gifts: [Gift]) fails Problem {
+  claim if succeeds { input_rules.are_sound_gifts(gifts) }
+  claim if fails problem { input_rules.gifts_have(gifts, problem) }
+
   var ids = Set<Text>()
-  for gift in gifts {
+  for at, gift in gifts {
+    invariant every i in 0..at { ids.has(gifts[i].id) }
+    invariant every id in ids {
+      any i in 0..at { gifts[i].id == id }
+    }
+
     if ids.has(gift.id) { fail :duplicate_gift(gift.id) }
     ids.add(gift.id)
 
@@ -56,8 +70,18 @@ fn check_gifts(gifts: [Gift]) fails Problem {
 
 // Every total in a plan is a part of the expenses' total, so they all fit if that one does.
 fn check_expenses(expenses: [Expense]) fails Problem {
+  claim if succeeds { input_rules.are_sound_expenses(expenses) }
+  claim if fails problem { input_rules.expenses_have(expenses, problem) }
+
   var ids = Set<Text>(), total = 0
-  for expense in expenses {
+  for at, expense in expenses {
+    invariant every i in 0..at { ids.has(expenses[i].id) }
+    invariant every id in ids {
+      any i in 0..at { expenses[i].id == id }
+    }
+
+    invariant total == expenses[..at].sum(earlier => earlier.amount)
+
     if ids.has(expense.id) { fail :duplicate_expense(expense.id) }
     ids.add(expense.id)
     total = total.checked_add(expense.amount) else fail :expenses_too_large

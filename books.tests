@@ -38,3 +38,20 @@ test "the expenses may add up to the largest Int, but no more" {
   _ = Books(church, [], [huge, expense("tar", "roof", 1)])
   expect Books(church, [], [huge, expense("tar", "roof", 2)]) fails :expenses_too_large
 }
+
+test "each problem's message names the record, and says what's wrong with it" {
+  expect "{Problem.duplicate_purpose("roof")}" == `the purpose "roof" is listed twice`
+  expect "{Problem.unknown_parent("roof", "hall")}"
+    == `the purpose "roof" is a part of "hall", which isn't listed`
+  expect "{Problem.circular_purpose("roof")}" == `the purpose "roof" is a part of itself`
+  expect "{Problem.duplicate_gift("ann")}" == `the gift "ann" is listed twice`
+  expect "{Problem.unknown_gift_purpose("ann", "hall")}"
+    == `the gift "ann" is for "hall", which isn't a listed purpose`
+  expect "{Problem.ends_before_it_starts("ann")}"
+    == `the gift "ann" has its last day before its first`
+  expect "{Problem.duplicate_expense("tar")}" == `the expense "tar" is listed twice`
+  expect "{Problem.unknown_expense_purpose("tar", "hall")}"
+    == `the expense "tar" is for "hall", which isn't a listed purpose`
+  expect "{Problem.expenses_too_large}"
+    == "the expenses add up to more cents than a 64-bit number holds"
+}

@@ -1,6 +1,7 @@
 // Matches expenses to gifts that were given for particular purposes.
 
 import ./books { Books }
+import ./input_rules
 import ./plan { Plan }
 import ./records { Expense, Gift, Problem, Purpose }
 import ./rules
@@ -9,6 +10,10 @@ import ./search
 // Finds which gifts should cover which expenses. The plan uses the least general money that the
 // gifts' conditions allow, and favors the gifts that expire soonest. Nothing is kept between calls.
 export fn allocate(purposes: [Purpose], gifts: [Gift], expenses: [Expense]) -> Plan fails Problem {
+  // Records are accepted just when they fit together, and a refusal names one that's at fault.
+  claim succeeds == input_rules.fit_together(purposes, gifts, expenses)
+  claim if fails problem { input_rules.records_have(purposes, gifts, expenses, problem) }
+
   // Every donor's conditions are kept, and each expense is funded exactly once.
   claim if succeeds { rules.is_valid(purposes, gifts, expenses, result) }
 
