@@ -82,6 +82,18 @@ pub fn PurposeTree.find(self, name: Str) -> Size? {
   @positions.get(name)
 }
 
+// The same as `rules.is_part_of`, but by position, and with no count of the steps.
+pub spec fn PurposeTree.is_under(self, inner: Int, outer: Int) -> Bool {
+  require 0 <= inner < @purposes.size
+  claim if result {
+    0 <= outer < @purposes.size and @depths[outer] <= @depths[inner]
+  }
+
+  decreases @depths[inner]
+
+  inner == outer or (@parents[inner] is some(parent) and @is_under(parent, outer))
+}
+
 // Returns whether `inner` is `outer` or a part of it, at any depth.
 pub fn PurposeTree.is_within(self, inner: Size, outer: Size) -> Bool {
   require inner < @purposes.size, outer < @purposes.size

@@ -135,3 +135,15 @@ proof fn has_no_circle(
     }
   }
 }
+
+pub proof fn under_is_part_of(tree: PurposeTree, inner: Int, outer: Int, steps: Int) {
+  require 0 <= inner < tree.purposes.size,
+    0 <= outer < tree.purposes.size,
+    steps >= tree.depths[inner]
+  claim tree.is_under(inner, outer)
+    == rules.is_part_of(tree.purposes, tree.purposes[inner].name, tree.purposes[outer].name, steps)
+  decreases tree.depths[inner]
+
+  step_up(tree.purposes, tree.positions, tree.parents, inner, tree.purposes[outer].name, steps)
+  if tree.parents[inner] is some(parent) { under_is_part_of(tree, parent, outer, steps - 1) }
+}
