@@ -9,13 +9,15 @@
 // std's max_flow won't do here, since it has 32-bit capacities and can't carry on from a flow.
 
 import ./books { Books }
-import ./certificate { Certificate }
-import ./eligibility { Eligibility }
-import ./funding { Funding }
-import ./heights { Heights, Node }
+import ./certificate { Certificate, never_stuck }
+import ./eligibility { Eligibility, is_eligible, lists_the_eligible }
+import ./funding { Funding, share_of }
+import ./heights { Heights, Node, is_lifted }
 import ./plan { Plan }
 import ./priority
 import ./records { Cents }
+
+part proofs/search
 
 type Search {
   books: read Books,
@@ -25,8 +27,18 @@ type Search {
   // For each gift, how many of its expenses have been ruled out at its present height.
   tried: List<Size>,
 }
+  claim @eligibility.fits(@books), @funding.is_for(@books), @tried.size == @books.gifts.size
+  claim @heights.gift_count == @books.gifts.size, @heights.expense_count() == @books.expenses.size
+  claim keeps_limits(@books, @funding)
+  claim is_guided(@books, @funding, @heights)
+  claim every g in 0..@tried.size {
+    are_ruled_out(@books, @funding, @heights, g, @eligibility.listed(g), @tried[g])
+  }
 
 pub fn best_plan(books: Books) -> (Plan, Certificate) {
+  claim never panics
+  claim terminates
+
   var search = Search {
     books,
     eligibility: Eligibility(books),
@@ -35,14 +47,40 @@ pub fn best_plan(books: Books) -> (Plan, Certificate) {
     tried: List.filled(books.gifts.size, 0),
   }
 
-  for gift in priority.most_urgent_first(books) { search.spend(gift) }
+  order = priority.most_urgent_first(books)
+  spec var today = -(1 << 64)
+  for turn, gift in order {
+    invariant identical(search.books, books)
+    invariant every i in turn..order.size { today <= priority.deadline(books.gifts[order[i]]) }
+    invariant is_stuck_by(search.heights, today)
+    invariant every i in 0..turn { search.has_had_turn(order[i]) }
+    invariant every g in 0..books.gifts.size { search.has_waited(g, today) }
+
+    search.spend(gift)
+    spec today = priority.deadline(books.gifts[gift])
+  }
+
+  prove every g in 0..books.gifts.size { search.has_had_turn(g) }
   (search.funding.to_plan(books), search.heights.certificate())
 }
 
 fn Search.spend(edit self, gift: Size) {
+  proved require gift < @books.gifts.size,
+    is_stuck_by(@heights, priority.deadline(@books.gifts[gift]))
+  claim identical(@books, old @books)
+  claim @funding.unspent[gift] == 0 or @heights.level(:gift(gift)) < 0
+  claim is_turn_of(old self, self, gift, priority.deadline(@books.gifts[gift]))
+  claim never panics
+  claim terminates
+
   deadline = priority.deadline(@books.gifts[gift])
   var path: List<Node> = [:gift(gift)]
   while @funding.unspent[gift] > 0 and @heights.get(:gift(gift)) is not none {
+    invariant identical(@books, old @books), is_turn_of(old self, self, gift, deadline)
+    invariant path.size > 0, path[0] == :gift(gift)
+    invariant @heights.level(:gift(gift)) < 0 or is_path(@books, @funding, @heights, path)
+    decreases (@funding.unspent[gift], @heights.headroom(), @heights.level(path[path.size - 1]) + 1)
+
     node = path[path.size - 1]
     if node is :expense(expense) and @funding.unfunded[expense] > 0 {
       @move_along(path, min(@funding.unspent[gift], @funding.unfunded[expense]))
@@ -50,7 +88,7 @@ fn Search.spend(edit self, gift: Size) {
     } else if @step_down(node) is some(next) {
       path.push(next)
     } else {
-      @heights.lift(node, @lowest_neighbor(node), deadline)
+      @lift(node, deadline)
       if path.size > 1 { _ = path.pop() }
     }
   }
@@ -58,11 +96,20 @@ fn Search.spend(edit self, gift: Size) {
 
 // Finds a move from this node to one that's just below it.
 fn Search.step_down(edit self, node: Node) -> Node? {
+  proved require @heights.level(node) >= 0, @heights.has(node)
+  claim identical(self, Search { ..old self, tried: @tried })
+  claim if result is some(next) { goes_down(@books, @funding, @heights, node, next) }
+  claim if result is none { @is_dead_end(node) }
+  claim never panics
+
   height = @heights.get(node) else panic("a stuck node is never visited")
   match node {
     :gift(gift) => {
+      proof lists_the_eligible(@eligibility, @books, gift)
       expenses = @eligibility.expenses(gift)
       for at in @tried[gift]..expenses.size {
+        invariant are_ruled_out(@books, @funding, @heights, gift, expenses, at)
+
         expense = expenses[at]
         if @is_below(:expense(expense), height) and @funding.room(@books, gift, expense) > 0 {
           @tried[gift] = at
@@ -70,10 +117,15 @@ fn Search.step_down(edit self, node: Node) -> Node? {
         }
       }
 
+      prove every e in 0..@books.expenses.size {
+        not goes_down(@books, @funding, @heights, node, :expense(e))
+      }
+
       @tried[gift] = 0  // The gift is about to be lifted.
       none
     }
     :expense(expense) => {
+      proof funding.lists_the_payers(@funding, expense)
       payer =
         try @funding.payers[expense].first_where(payer => @is_below(:gift(payer.gift), height))
       :gift(payer.gift)
@@ -81,17 +133,62 @@ fn Search.step_down(edit self, node: Node) -> Node? {
   }
 }
 
+fn Search.lift(edit self, node: Node, deadline: Int) {
+  proved require @heights.level(node) >= 0, @heights.has(node), @is_dead_end(node)
+  proved require if node is :expense(expense) { @funding.unfunded[expense] == 0 }
+  proved require deadline < never_stuck, is_stuck_by(@heights, deadline)
+  claim identical(self, Search { ..old self, heights: @heights })
+  claim @heights.headroom() < (old @heights).headroom()
+  claim only_stuck_now(old @heights, @heights, deadline)
+  claim every other: Node {
+    if @heights.has(other) and (old @heights).level(other) > (old @heights).level(node) {
+      @heights.level(other)
+        == if (old @heights).is_alone(node) { -1 } else { (old @heights).level(other) }
+    }
+  }
+
+  claim never panics
+
+  lowest = @lowest_neighbor(node)
+  @heights.lift(node, lowest, deadline)
+  proof lifting_keeps_guide(@books, @funding, old @heights, @heights, node, lowest, deadline)
+}
+
 // Returns the least height that one move from this node can reach.
 fn Search.lowest_neighbor(self, node: Node) -> Size? {
+  proved require @heights.has(node)
+  claim is_lowest(@books, @funding, @heights, node, result)
+  claim never panics
+
   var lowest: Size? = none
   match node {
-    :gift(gift) => for expense in @eligibility.expenses(gift) {
-      if @is_below(:expense(expense), lowest) and @funding.room(@books, gift, expense) > 0 {
-        lowest = @heights.get(:expense(expense))
+    :gift(gift) => {
+      proof lists_the_eligible(@eligibility, @books, gift)
+      expenses = @eligibility.expenses(gift)
+      for at, expense in expenses {
+        invariant is_reached(@books, @funding, @heights, node, lowest)
+        invariant every i in 0..at {
+          is_no_lower(@books, @funding, @heights, node, :expense(expenses[i]), lowest)
+        }
+
+        if @is_below(:expense(expense), lowest) and @funding.room(@books, gift, expense) > 0 {
+          prove capacity(@books, @funding, node, :expense(expense)) > 0
+          lowest = @heights.get(:expense(expense))
+        }
       }
     }
-    :expense(expense) => for payer in @funding.payers[expense] {
-      if @is_below(:gift(payer.gift), lowest) { lowest = @heights.get(:gift(payer.gift)) }
+    :expense(expense) => {
+      proof funding.lists_the_payers(@funding, expense)
+      payers = @funding.payers[expense]
+      for at, payer in payers {
+        invariant is_reached(@books, @funding, @heights, node, lowest)
+        invariant every i in 0..at {
+          is_no_lower(@books, @funding, @heights, node, :gift(payers[i].gift), lowest)
+        }
+
+        prove capacity(@books, @funding, node, :gift(payer.gift)) > 0
+        if @is_below(:gift(payer.gift), lowest) { lowest = @heights.get(:gift(payer.gift)) }
+      }
     }
   }
 
@@ -100,14 +197,33 @@ fn Search.lowest_neighbor(self, node: Node) -> Size? {
 
 // A stuck node is below nothing, and any other is below a limit of none.
 fn Search.is_below(self, node: Node, limit: Size?) -> Bool {
+  proved require @heights.has(node)
+
   height = @heights.get(node) else return false
   if limit is some(top) { height < top } else { true }
 }
 
 // Moves as much money along the path as each of its moves allows, up to `most`.
 fn Search.move_along(edit self, path: [Node], most: Cents) {
+  proved require path.size > 0, is_path(@books, @funding, @heights, path)
+  proved require path[0] is :gift(gift) and 0 < most <= @funding.unspent[gift]
+  proved require path[path.size - 1] is :expense(expense) and most <= @funding.unfunded[expense]
+  claim identical(self, Search { ..old self, funding: @funding })
+  claim every g in 0..@books.gifts.size {
+    if path[0] == :gift(g) {
+      @funding.unspent[g] < (old @funding).unspent[g]
+    } else {
+      @funding.unspent[g] == (old @funding).unspent[g]
+    }
+  }
+
+  claim never panics
+
   var amount = most
   for at in 1..path.size {
+    invariant 0 < amount <= most
+    invariant every i in 1..at { amount <= capacity(@books, @funding, path[i - 1], path[i]) }
+
     amount = min(amount, match (path[at - 1], path[at]) {
       (:gift(gift), :expense(expense)) => @funding.room(@books, gift, expense)
       (:expense(expense), :gift(gift)) => @funding.paid(gift, expense)
@@ -115,16 +231,23 @@ fn Search.move_along(edit self, path: [Node], most: Cents) {
     })
   }
 
-  // Each gift gives up its old payment first, so that nothing is ever overspent or overpaid.
+  // The next gift gives up its old payment first, so that nothing is ever overspent or overpaid.
+  spec var reached = 0
   for at in 1..path.size {
-    if (path[at - 1], path[at]) is (:expense(expense), :gift(gift)) {
-      @funding.take_back(gift, expense, amount)
+    invariant reached == if path[at - 1] is :gift(_) { at - 1 } else { at }
+    invariant has_moved(@books, old @funding, @funding, @heights, path, amount, reached)
+
+    if (path[at - 1], path[at]) is (:gift(gift), :expense(expense)) {
+      prove amount <= capacity(@books, old @funding, path[at - 1], path[at])
+      prove if at + 1 < path.size {
+        amount <= capacity(@books, old @funding, path[at], path[at + 1])
+      }
+
+      if path.get(at + 1) is some(:gift(next)) { @funding.take_back(next, expense, amount) }
+      @funding.pay(gift, expense, amount)
+      spec reached = at + 1
     }
   }
 
-  for at in 1..path.size {
-    if (path[at - 1], path[at]) is (:gift(gift), :expense(expense)) {
-      @funding.pay(gift, expense, amount)
-    }
-  }
+  proof moving_keeps_guide(@books, old @funding, @funding, @heights)
 }

@@ -51,7 +51,7 @@ spec fn is_extended(before: GiftReport, after: GiftReport, expense: Int, amount:
     and after.payments[count].amount == amount
 }
 
-pub proof fn pays_what_is_listed(payers: [Payer], gift_count: Int, gift: Int) {
+proof fn pays_what_is_listed(payers: [Payer], gift_count: Int, gift: Int) {
   require are_payers(payers, gift_count)
   claim every payer in payers {
     if payer.gift == gift { paid_by(payers, gift) == payer.amount }
@@ -90,5 +90,16 @@ proof fn sum_by_gift(payers: [Payer], gift_count: Int) {
         == range_list(0, n).sum(g => paid_by(earlier, g))
           + if last.gift < n { last.amount } else { 0 }
     }
+  }
+}
+
+pub proof fn lists_the_payers(funding: Funding, expense: Int) {
+  require 0 <= expense < funding.costs.size
+  claim every payer in funding.payers[expense] {
+    payer.gift < funding.given.size and funding.pays(payer.gift, expense) > 0
+  }
+
+  claim every g in 0..funding.given.size {
+    funding.pays(g, expense) == 0 or any payer in funding.payers[expense] { payer.gift == g }
   }
 }
