@@ -1,5 +1,5 @@
-// Checks a finished plan against the rules. It's proved never to pass a bad one, so the search
-// needs no proof of its own, and mustn't share its shortcuts with this.
+// Checks a finished plan against the rules. It's proved to pass every good one and no bad one. It
+// stands apart from the search and its proof, and mustn't share their shortcuts.
 
 import ./books { Books }
 import ./plan { GiftReport, Plan }
@@ -7,10 +7,10 @@ import ./records { Cents, Expense }
 import ./rules
 
 pub fn is_valid(books: Books, plan: Plan) -> Bool {
-  claim if result {
-    rules.is_valid(books.tree.purposes, books.gifts, books.expenses, plan)
-      and every report in plan.gifts { rules.is_tidy(report) }
-  }
+  claim result
+    == (rules.is_valid(books.tree.purposes, books.gifts, books.expenses, plan)
+      and every report in plan.gifts { rules.is_tidy(report) })
+  claim never panics
 
   if plan.gifts.size != books.gifts.size { return false }
   for g, report in plan.gifts {
@@ -33,17 +33,16 @@ fn is_tidy(report: GiftReport) -> Bool {
 
 fn honors_gift(books: Books, g: Size, report: GiftReport) -> Bool {
   require g < books.gifts.size
-  claim if result {
-    rules.honors_gift(books.tree.purposes, books.gifts[g], books.expenses, report)
-  }
+  claim result == rules.honors_gift(books.tree.purposes, books.gifts[g], books.expenses, report)
+  claim never panics
 
   gift = books.gifts[g]
   if report.id != gift.id or report.unspent != gift.amount - report.spent { return false }
-  if report.spent != report.payments.sum(payment => payment.amount) { return false }
-  if report.payments.any(payment => payment.expense >= books.expenses.size) { return false }
+  if report.spent != report.payments.sum(payment => i128(payment.amount)) { return false }
 
   var paid = List<Cents>.filled(books.expenses.size, 0)
-  add_payments(edit paid, report)
+  prove every e in 0..paid.size { rules.paid(report, e) <= report.spent }
+  if not add_payments(edit paid, report) { return false }
   for e, cents in paid {
     if cents > 0 and not is_allowed(books, g, e, cents) { return false }
   }
@@ -52,32 +51,68 @@ fn honors_gift(books: Books, g: Size, report: GiftReport) -> Bool {
 }
 
 fn funds_exactly(expenses: [Expense], plan: Plan) -> Bool {
-  claim if result { rules.funds_exactly(expenses, plan) }
+  proved require every report in plan.gifts {
+    every payment in report.payments { payment.expense < expenses.size }
+  }
 
-  if plan.general.size != expenses.size or plan.general_total != plan.general.sum() { return false }
+  claim result == rules.funds_exactly(expenses, plan)
+  claim never panics
+
+  if plan.general.size != expenses.size { return false }
+  if plan.general_total != plan.general.sum(cents => i128(cents)) { return false }
   var funded = copy plan.general
   for g, report in plan.gifts {
     invariant every e in 0..expenses.size {
       funded[e] == plan.gifts[..g].sum(earlier => rules.paid(earlier, e)) + plan.general[e]
     }
 
-    add_payments(edit funded, report)
+    prove every e in 0..expenses.size {
+      funded[e] + rules.paid(report, e)
+        <= plan.gifts.sum(each_report => rules.paid(each_report, e)) + plan.general[e]
+    } by {
+      paid_so_far(plan.gifts, g, e)
+    }
+
+    if not add_payments(edit funded, report) { return false }
   }
 
   funded == expenses.map(expense => expense.amount)
 }
 
-// Adds what the gift pays toward each expense to that expense's total.
-pub fn add_payments(edit totals: List<Cents>, report: GiftReport) {
-  claim totals.size == old totals.size
-  claim every e in 0..totals.size { totals[e] == (old totals)[e] + rules.paid(report, e) }
+proof fn paid_so_far(reports: [GiftReport], g: Int, e: Int) {
+  require 0 <= g < reports.size
+  claim reports[..g].sum(report => rules.paid(report, e)) + rules.paid(reports[g], e)
+    <= reports.sum(report => rules.paid(report, e))
 
-  for payment in report.payments { totals[payment.expense] += payment.amount }
+  prove every report in reports { rules.paid(report, e) >= 0 }
+  prove reports[g + 1..].sum(report => rules.paid(report, e)) >= 0
+}
+
+// Adds what the gift pays toward each expense to that expense's total. Returns false if there's no
+// such expense, or the total would overflow.
+pub fn add_payments(edit totals: List<Cents>, report: GiftReport) -> Bool {
+  claim totals.size == old totals.size
+  claim result
+    == ((every payment in report.payments { payment.expense < totals.size })
+      and every e in 0..totals.size { (old totals)[e] + rules.paid(report, e) <= Int.max_value() })
+  claim if result {
+    every e in 0..totals.size { totals[e] == (old totals)[e] + rules.paid(report, e) }
+  }
+
+  claim never panics
+
+  for payment in report.payments {
+    total = totals.get(payment.expense) else return false
+    totals[payment.expense] = total.checked_add(payment.amount) else return false
+  }
+
+  true
 }
 
 pub fn is_allowed(books: Books, g: Size, e: Size, cents: i128) -> Bool {
-  require g < books.gifts.size, e < books.expenses.size, cents > 0
+  require g < books.gifts.size, e < books.expenses.size, 0 < cents <= 1 << 63
   claim result == rules.is_allowed(books.tree.purposes, books.gifts[g], books.expenses[e], cents)
+  claim never panics
 
   gift = books.gifts[g]
   expense = books.expenses[e]

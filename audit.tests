@@ -1,3 +1,4 @@
+import ./plan { Payment }
 import ./records { Gift, Share }
 import ./samples { church, day, expense, gift, plan_of }
 
@@ -51,6 +52,23 @@ test "a plan that's out by a cent, or has a record missing, is caught" {
     5 => plan.gifts[0].payments[0].expense = 1
     6 => plan.gifts[0].id = "bo"
     else => plan = Plan { gifts: [], general: [100], general_total: 100 }
+  }
+
+  expect not is_valid(books, plan)
+}
+
+test "a plan whose sums overflow is caught, without a panic" {
+  most = Int.max_value()
+  gifts = [gift("ann", "roof", most), gift("bo", "roof", most)]
+  expenses = [expense("dome", "roof", most), expense("tar", "roof", 0)]
+  books = Books(church, gifts, expenses)
+  var plan = plan_of(books, [[(0, most)], []])
+  expect is_valid(books, plan)
+
+  match each(0..3) {
+    0 => plan.gifts[0].payments.push(Payment { expense: 1, amount: most })
+    1 => plan.gifts[1] = GiftReport { ..plan.gifts[0], id: "bo" }
+    else => plan.general = [most, most]
   }
 
   expect not is_valid(books, plan)

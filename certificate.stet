@@ -22,6 +22,12 @@ pub data Certificate { gifts: List<Int>, expenses: List<Int> }
 
 pub const never_stuck = no_deadline + 1
 
+// What a search has to deliver.
+pub spec fn Certificate.fits(self, books: Books, plan: Plan) -> Bool {
+  fits_plan(books.tree.purposes, books.gifts, books.expenses, plan, self)
+    and every report in plan.gifts { rules.is_tidy(report) }
+}
+
 // Returns whether the plan is valid, and the certificate shows that it's the best.
 pub fn Certificate.shows_best(self, books: Books, plan: Plan) -> Bool {
   claim if result {
@@ -30,6 +36,9 @@ pub fn Certificate.shows_best(self, books: Books, plan: Plan) -> Bool {
       and rules.favors_expiring(books.tree.purposes, books.gifts, books.expenses, plan)
       and every report in plan.gifts { rules.is_tidy(report) }
   }
+
+  claim result == @fits(books, plan)
+  claim never panics
 
   if not audit.is_valid(books, plan) { return false }
   if @gifts.size != books.gifts.size or @expenses.size != books.expenses.size { return false }
@@ -47,16 +56,24 @@ pub fn Certificate.shows_best(self, books: Books, plan: Plan) -> Bool {
 
 fn Certificate.fits_gift(self, books: Books, g: Size, report: GiftReport) -> Bool {
   require g < books.gifts.size, g < @gifts.size, @expenses.size == books.expenses.size
-  claim if result {
-    fits_report(books.tree.purposes, books.gifts[g], books.expenses, report, @gifts[g], @expenses)
-  }
+  proved require rules.honors_gift(books.tree.purposes, books.gifts[g], books.expenses, report)
+  claim result == fits_report(
+    books.tree.purposes,
+    books.gifts[g],
+    books.expenses,
+    report,
+    @gifts[g],
+    @expenses,
+  )
+  claim never panics
 
   stuck = @gifts[g]
   if report.unspent > 0 and stuck > deadline(books.gifts[g]) { return false }
   if report.spent > 0 and stuck < deadline(books.gifts[g]) { return false }
 
   var paid = List<Cents>.filled(books.expenses.size, 0)
-  audit.add_payments(edit paid, report)
+  prove every e in 0..paid.size { rules.paid(report, e) <= report.spent }
+  if not audit.add_payments(edit paid, report) { return false }
   for e, cents in paid {
     if @expenses[e] < stuck and cents > 0 { return false }
     if @expenses[e] > stuck and audit.is_allowed(books, g, e, i128(cents) + 1) { return false }
