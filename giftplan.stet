@@ -26,6 +26,10 @@ export fn allocate(purposes: [Purpose], gifts: [Gift], expenses: [Expense]) -> P
   claim if succeeds { rules.is_cheapest(purposes, gifts, expenses, result) }
   claim if succeeds { rules.favors_expiring(purposes, gifts, expenses, result) }
 
+  // Every call ends with a plan or a Problem. So the check below always passes.
+  claim terminates
+  claim never panics
+
   books = Books(purposes, gifts, expenses)
   (plan, certificate) = search.best_plan(books)
   if not certificate.shows_best(books, plan) { panic("the search made a plan that breaks a rule") }

@@ -95,6 +95,15 @@ pub spec fn is_lifted(
   }
 }
 
+pub spec fn Heights.is_written_as(self, certificate: Certificate) -> Bool {
+  certificate.gifts.size == @gift_count
+    and certificate.expenses.size == @expense_count()
+    and (every g in 0..@gift_count { certificate.gifts[g] == @stuck_at(:gift(g)) })
+    and every e in 0..certificate.expenses.size {
+      certificate.expenses[e] == @stuck_at(:expense(e))
+    }
+}
+
 pub fn Heights.new(gift_count: Size, expense_count: Size) -> Heights {
   proved require gift_count <= 1 << 48, expense_count <= 1 << 48
   claim result.gift_count == gift_count, result.expense_count() == expense_count
@@ -165,9 +174,7 @@ pub fn Heights.lift(edit self, node: Node, lowest: Size?, deadline: Int) {
 }
 
 pub fn Heights.certificate(self) -> Certificate {
-  claim result.gifts.size == @gift_count, result.expenses.size == @expense_count()
-  claim every g in 0..@gift_count { result.gifts[g] == @stuck_at(:gift(g)) }
-  claim every e in 0..result.expenses.size { result.expenses[e] == @stuck_at(:expense(e)) }
+  claim @is_written_as(result)
   claim never panics
 
   stuck =

@@ -9,13 +9,15 @@
 // std's max_flow won't do here, since it has 32-bit capacities and can't carry on from a flow.
 
 import ./books { Books }
-import ./certificate { Certificate, never_stuck }
+import ./certificate { Certificate, fits_report, never_stuck }
 import ./eligibility { Eligibility, is_eligible, lists_the_eligible }
 import ./funding { Funding, share_of }
 import ./heights { Heights, Node, is_lifted }
 import ./plan { Plan }
 import ./priority
+import ./purpose_tree { under_is_part_of }
 import ./records { Cents }
+import ./rules
 
 part proofs/search
 
@@ -36,6 +38,7 @@ type Search {
   }
 
 pub fn best_plan(books: Books) -> (Plan, Certificate) {
+  claim result.1.fits(books, result.0)
   claim never panics
   claim terminates
 
@@ -61,7 +64,10 @@ pub fn best_plan(books: Books) -> (Plan, Certificate) {
   }
 
   prove every g in 0..books.gifts.size { search.has_had_turn(g) }
-  (search.funding.to_plan(books), search.heights.certificate())
+  plan = search.funding.to_plan(books)
+  certificate = search.heights.certificate()
+  proof ends_with_the_best(search, today, plan, certificate)
+  (plan, certificate)
 }
 
 fn Search.spend(edit self, gift: Size) {

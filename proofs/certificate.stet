@@ -3,7 +3,7 @@
 part of certificate
 
 // What `fits_gift` finds out about a gift that became stuck at `stuck`.
-spec fn fits_report(
+pub spec fn fits_report(
   purposes: [Purpose],
   gift: Gift,
   expenses: [Expense],

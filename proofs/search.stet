@@ -1,4 +1,4 @@
-// Why the search ends, and why the heights always tell it the truth.
+// Why the search ends, and with a plan that its certificate fits.
 
 part of search
 
@@ -245,5 +245,92 @@ proof fn lifting_keeps_guide(
         goes_down(books, funding, before, from, to)
       }
     }
+  }
+}
+
+// The search's shortcuts come to the same as the rule.
+proof fn limit_is_the_rule(books: Books, g: Int, e: Int, cents: Int) {
+  require 0 <= g < books.gifts.size, 0 <= e < books.expenses.size
+  claim rules.is_allowed(books.tree.purposes, books.gifts[g], books.expenses[e], cents)
+    == (0 <= cents <= limit_of(books, g, e))
+
+  under_is_part_of(
+    books.tree,
+    books.expense_purposes[e],
+    books.gift_purposes[g],
+    books.tree.purposes.size,
+  )
+  share = books.gifts[g].share
+  prove (cents * share.denominator <= books.expenses[e].amount * share.numerator)
+    == (cents <= share_of(books, g, e))
+}
+
+proof fn report_fits(search: Search, today: Int, plan: Plan, certificate: Certificate, g: Size) {
+  spec books = search.books
+
+  require search.funding.is_written_as(books, plan), search.heights.is_written_as(certificate)
+  require search.has_had_turn(g), search.has_waited(g, today)
+
+  claim rules.is_tidy(plan.gifts[g])
+  claim rules.honors_gift(books.tree.purposes, books.gifts[g], books.expenses, plan.gifts[g])
+  claim fits_report(
+    books.tree.purposes,
+    books.gifts[g],
+    books.expenses,
+    plan.gifts[g],
+    certificate.gifts[g],
+    certificate.expenses,
+  )
+
+  report = plan.gifts[g]
+  prove every e in 0..books.expenses.size { rules.paid(report, e) == search.funding.pays(g, e) }
+  prove every e in 0..books.expenses.size {
+    rules.is_allowed(books.tree.purposes, books.gifts[g], books.expenses[e], rules.paid(report, e))
+  } by {
+    limit_is_the_rule(books, g, e, rules.paid(report, e))
+  }
+
+  prove every e in 0..books.expenses.size {
+    certificate.expenses[e] >= certificate.gifts[g] or rules.paid(report, e) == 0
+  } by {
+    prove capacity(books, search.funding, :expense(e), :gift(g)) == rules.paid(report, e)
+  }
+
+  prove every e in 0..books.expenses.size {
+    certificate.expenses[e] <= certificate.gifts[g]
+      or not rules.is_allowed(
+        books.tree.purposes,
+        books.gifts[g],
+        books.expenses[e],
+        rules.paid(report, e) + 1,
+      )
+  } by {
+    limit_is_the_rule(books, g, e, rules.paid(report, e) + 1)
+    prove capacity(books, search.funding, :gift(g), :expense(e))
+      == limit_of(books, g, e) - rules.paid(report, e)
+  }
+}
+
+proof fn ends_with_the_best(search: Search, today: Int, plan: Plan, certificate: Certificate) {
+  spec books = search.books
+
+  require search.funding.is_written_as(books, plan), search.heights.is_written_as(certificate)
+  require every g in 0..books.gifts.size { search.has_had_turn(g) and search.has_waited(g, today) }
+
+  claim certificate.fits(books, plan)
+
+  prove every g in 0..books.gifts.size {
+    rules.is_tidy(plan.gifts[g])
+      and rules.honors_gift(books.tree.purposes, books.gifts[g], books.expenses, plan.gifts[g])
+      and fits_report(
+        books.tree.purposes,
+        books.gifts[g],
+        books.expenses,
+        plan.gifts[g],
+        certificate.gifts[g],
+        certificate.expenses,
+      )
+  } by {
+    report_fits(search, today, plan, certificate, g)
   }
 }
