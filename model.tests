@@ -218,6 +218,20 @@ test "with dozens of gifts, each spends what a textbook maximum flow gives it" (
     == spending_in_turn(favored_first(year.gifts), year.expenses)
 }
 
+test "a gift that has no rival pays its earliest expenses first" (seed: u64) {
+  var rng = random.new(seed)
+  year = random_year(edit rng, 3, 12, 10)
+  for gift in year.gifts {
+    plan = allocate(year.purposes, [gift], year.expenses)
+    var left = gift.amount
+    for e in List<Size>.filled_by(12, at => at).sorted_by(at => year.expenses[at].date) {
+      due = min(left, limit(gift, year.expenses[e]))
+      expect plan.general[e] == year.expenses[e].amount - due
+      left -= due
+    }
+  }
+}
+
 test "the order of the purposes and expenses doesn't change what a gift spends" (seed: u64) {
   var rng = random.new(seed)
   year = random_year(edit rng, 40, 100, 1_000)

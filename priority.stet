@@ -11,9 +11,22 @@ pub fn deadline(gift: Gift) -> Int {
   if gift.last_day is some(last) { last.day_number() } else { no_deadline }
 }
 
-// Lists the gifts, with the one that expires soonest first. In a tie, the narrower purpose goes
-// first, so that what's left over is the money that's easier to use. After that the caller's order
-// decides, since the sort is stable.
+// The gift that expires sooner goes first. In a tie the narrower purpose does, so that what's left
+// over is the money that's easier to use. After that the caller's order decides.
+spec fn goes_before(books: Books, a: Size, b: Size) -> Bool {
+  require a < books.gifts.size, b < books.gifts.size
+
+  if books.gifts[a].last_day != books.gifts[b].last_day {
+    ours = books.gifts[a].last_day else return false
+    theirs = books.gifts[b].last_day else return true
+    return ours < theirs
+  }
+
+  deeper_by = books.tree.depths[books.gift_purposes[a]] - books.tree.depths[books.gift_purposes[b]]
+  deeper_by > 0 or (deeper_by == 0 and a < b)
+}
+
+// Lists each gift once, in the order of their turns. This relies on the sort being stable.
 pub fn most_urgent_first(books: Books) -> List<Size> {
   claim every g in result { g < books.gifts.size }
   claim every g in 0..books.gifts.size { result.has(g) }
@@ -21,6 +34,10 @@ pub fn most_urgent_first(books: Books) -> List<Size> {
     every i in 0..j {
       deadline(books.gifts[result[i]]) <= deadline(books.gifts[result[j]])
     }
+  }
+
+  claim every j in 0..result.size {
+    every i in 0..j { goes_before(books, result[i], result[j]) }
   }
 
   claim never panics
