@@ -39,6 +39,21 @@ fn a_problem_arrives_as_its_own_type_with_a_message() {
 }
 
 #[test]
+fn a_gifts_days_cross_exactly() {
+    let on = |day| TimeDate { year: 2028, month: 2, day };
+    let gift = Gift { first_day: Some(on(27)), last_day: Some(on(28)), ..gift(9) };
+    let expenses =
+        [26, 27, 28, 29].map(|day| Expense { id: day.to_string(), date: on(day), ..expense(1) });
+    assert_eq!(allocate(&roof(), &[gift], &expenses).unwrap().general, [1, 0, 0, 1]);
+}
+
+#[test]
+fn an_empty_year_has_an_empty_plan() {
+    let plan = allocate(&[], &[], &[]).unwrap();
+    assert!(plan.gifts.is_empty() && plan.general.is_empty() && plan.general_total == 0);
+}
+
+#[test]
 fn a_negative_amount_is_rejected() {
     assert!(rejection(gift(-1), expense(1)).contains("an amount can't be negative"));
     assert!(rejection(gift(1), expense(-1)).contains("an amount can't be negative"));
@@ -56,6 +71,11 @@ fn a_share_outside_0_to_1_is_rejected() {
 fn a_date_that_does_not_exist_is_rejected() {
     let date = TimeDate { year: 2026, month: 2, day: 29 };
     assert!(rejection(gift(1), Expense { date, ..expense(1) }).contains("expenses[0].date"));
+
+    let starts = Gift { first_day: Some(date), ..gift(1) };
+    assert!(rejection(starts, expense(1)).contains("gifts[0].first_day"));
+    let ends = Gift { last_day: Some(date), ..gift(1) };
+    assert!(rejection(ends, expense(1)).contains("gifts[0].last_day"));
 }
 
 #[test]
