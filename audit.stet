@@ -41,7 +41,6 @@ fn honors_gift(books: Books, g: Size, report: GiftReport) -> Bool {
   if report.spent != report.payments.sum(payment => i128(payment.amount)) { return false }
 
   var paid = List<Cents>.filled(books.expenses.size, 0)
-  prove every e in 0..paid.size { rules.paid(report, e) <= report.spent }
   if not add_payments(edit paid, report) { return false }
   for e, cents in paid {
     if cents > 0 and not is_allowed(books, g, e, cents) { return false }
@@ -66,26 +65,10 @@ fn funds_exactly(expenses: [Expense], plan: Plan) -> Bool {
       funded[e] == plan.gifts[..g].sum(earlier => rules.paid(earlier, e)) + plan.general[e]
     }
 
-    prove every e in 0..expenses.size {
-      funded[e] + rules.paid(report, e)
-        <= plan.gifts.sum(each_report => rules.paid(each_report, e)) + plan.general[e]
-    } by {
-      paid_so_far(plan.gifts, g, e)
-    }
-
     if not add_payments(edit funded, report) { return false }
   }
 
   funded == expenses.map(expense => expense.amount)
-}
-
-proof fn paid_so_far(reports: [GiftReport], g: Int, e: Int) {
-  require 0 <= g < reports.size
-  claim reports[..g].sum(report => rules.paid(report, e)) + rules.paid(reports[g], e)
-    <= reports.sum(report => rules.paid(report, e))
-
-  prove every report in reports { rules.paid(report, e) >= 0 }
-  prove reports[g + 1..].sum(report => rules.paid(report, e)) >= 0
 }
 
 // Adds what the gift pays toward each expense to that expense's total. Returns false if there's no

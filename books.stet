@@ -54,7 +54,6 @@ fn check_gifts(gifts: [Gift]) fails Problem {
 
   var ids = Set<Text>()
   for at, gift in gifts {
-    invariant every i in 0..at { ids.has(gifts[i].id) }
     invariant every id in ids {
       any i in 0..at { gifts[i].id == id }
     }

@@ -72,7 +72,6 @@ fn Certificate.fits_gift(self, books: Books, g: Size, report: GiftReport) -> Boo
   if report.spent > 0 and stuck < deadline(books.gifts[g]) { return false }
 
   var paid = List<Cents>.filled(books.expenses.size, 0)
-  prove every e in 0..paid.size { rules.paid(report, e) <= report.spent }
   if not audit.add_payments(edit paid, report) { return false }
   for e, cents in paid {
     if @expenses[e] < stuck and cents > 0 { return false }

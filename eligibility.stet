@@ -53,7 +53,6 @@ pub fn Eligibility.new(books: Books) -> Eligibility {
   var windows = List<Window>()
   for at, gift in books.gifts {
     invariant windows.size == at
-    invariant every g in 0..at { fits_window(books, by_purpose, g, windows[g]) }
 
     purpose = books.gift_purposes[at]
     within = by_purpose[purpose]
@@ -99,12 +98,9 @@ fn expenses_by_purpose(books: Books) -> List<List<Size>> {
 
   var by_date = List<Size>.filled_by(books.expenses.size, at => at)
   by_date.sort_by(at => books.expenses[at].date)
-  prove every e in 0..books.expenses.size { by_date.has(e) }
-  prove is_by_date(books, by_date)
 
   var lists = List.filled(parents.size, List<Size>())
   for done, expense in by_date {
-    invariant lists.size == parents.size
     invariant every p in 0..parents.size {
       if has_gift[p] { lists[p] == those_under(books, p, by_date[..done]) }
     }
@@ -113,8 +109,6 @@ fn expenses_by_purpose(books: Books) -> List<List<Size>> {
     spec own = books.expense_purposes[expense]
     var next: Size? = books.expense_purposes[expense]
     while next is some(purpose) {
-      invariant lists.size == parents.size
-      invariant if next is some(at) { at < parents.size }
       invariant every p in 0..parents.size {
         if is_ahead(books, next, p) { books.tree.is_under(own, p) }
       }

@@ -113,7 +113,6 @@ pub fn Funding.paid(self, gift: Size, expense: Size) -> Cents {
   claim result == @pays(gift, expense)
   claim never panics
 
-  proof pays_what_is_listed(@payers[expense], @given.size, gift)
   @payers[expense].first_where(payer => payer.gift == gift)?.amount else 0
 }
 
@@ -171,9 +170,6 @@ pub fn Funding.to_plan(self, books: Books) -> Plan {
   var reports = List<GiftReport>()
   for at, gift in books.gifts {
     invariant reports.size == at
-    invariant every g in 0..at {
-      has_totals(reports[g], books, g, @unspent[g]) and reports[g].payments.size == 0
-    }
 
     unspent = @unspent[at]
     reports.push(GiftReport { id: gift.id, spent: gift.amount - unspent, unspent, payments: [] })

@@ -117,10 +117,6 @@ pub fn Heights.new(gift_count: Size, expense_count: Size) -> Heights {
 
   var standings = List.filled(gift_count, Standing.height(1))
   standings.grow_by(expense_count, :height(0))
-  prove count_at(standings[..gift_count], 1) == gift_count
-    and count_at(standings[..gift_count], 0) == 0
-  prove count_at(standings[gift_count..], 0) == expense_count
-    and count_at(standings[gift_count..], 1) == 0
   Heights { gift_count, standings, counts: [expense_count, gift_count] }
 }
 
@@ -157,7 +153,6 @@ pub fn Heights.lift(edit self, node: Node, lowest: Size?, deadline: Int) {
   if lowest is some(height) {
     @standings[at] = :height(height + 1)
     @counts.grow_to(height + 2, 0)
-    prove @counts[height + 1] + 1 == count_at(@standings, height + 1)
     @counts[height + 1] += 1
   } else {
     @standings[at] = :stuck(deadline)
@@ -165,7 +160,6 @@ pub fn Heights.lift(edit self, node: Node, lowest: Size?, deadline: Int) {
 
   prove every height in 0..@counts.size { @counts[height] == count_at(@standings, height) }
   prove (@counts[before] == 0) == (old self).is_alone(node)
-  prove @standings.sum(standing => headroom_of(standing, @standings.size)) < (old self).headroom()
   if @counts[before] == 0 {
     prove every standing in @standings { height_of(standing) != before }
     give_up_above(edit @standings, before, deadline)

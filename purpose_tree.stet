@@ -150,7 +150,6 @@ fn measure_depths(parents: [Size?]) -> List<Size> fails Circle {
 
   var depths = List<Size>.filled(parents.size, 0), seen = List.filled(parents.size, false)
   for start in 0..parents.size {
-    invariant every at in 0..start { seen[at] }
     invariant every at in 0..parents.size {
       if seen[at] { is_measured(parents, depths, seen, at) } else { depths[at] == 0 }
     }

@@ -53,9 +53,7 @@ pub fn best_plan(books: Books) -> (Plan, Certificate) {
   order = priority.most_urgent_first(books)
   spec var today = -(1 << 64)
   for turn, gift in order {
-    invariant identical(search.books, books)
     invariant every i in turn..order.size { today <= priority.deadline(books.gifts[order[i]]) }
-    invariant is_stuck_by(search.heights, today)
     invariant every i in 0..turn { search.has_had_turn(order[i]) }
     invariant every g in 0..books.gifts.size { search.has_waited(g, today) }
 
@@ -123,10 +121,6 @@ fn Search.step_down(edit self, node: Node) -> Node? {
         }
       }
 
-      prove every e in 0..@books.expenses.size {
-        not goes_down(@books, @funding, @heights, node, :expense(e))
-      }
-
       @tried[gift] = 0  // The gift is about to be lifted.
       none
     }
@@ -178,21 +172,17 @@ fn Search.lowest_neighbor(self, node: Node) -> Size? {
         }
 
         if @is_below(:expense(expense), lowest) and @funding.room(@books, gift, expense) > 0 {
-          prove capacity(@books, @funding, node, :expense(expense)) > 0
           lowest = @heights.get(:expense(expense))
         }
       }
     }
     :expense(expense) => {
-      proof funding.lists_the_payers(@funding, expense)
       payers = @funding.payers[expense]
       for at, payer in payers {
-        invariant is_reached(@books, @funding, @heights, node, lowest)
         invariant every i in 0..at {
           is_no_lower(@books, @funding, @heights, node, :gift(payers[i].gift), lowest)
         }
 
-        prove capacity(@books, @funding, node, :gift(payer.gift)) > 0
         if @is_below(:gift(payer.gift), lowest) { lowest = @heights.get(:gift(payer.gift)) }
       }
     }
@@ -255,5 +245,6 @@ fn Search.move_along(edit self, path: [Node], most: Cents) {
     }
   }
 
+  // Money only went down, so the heights still hold, and so does what's been ruled out.
   proof moving_keeps_guide(@books, old @funding, @funding, @heights)
 }

@@ -58,7 +58,6 @@ proof fn filter_keeps_order(books: Books, purpose: Int, list: [Size]) {
   claim is_by_date(books, those_under(books, purpose, list))
 }
 
-// The list is by date, so what's true at each edge of the window is true beyond it.
 proof fn window_fits(books: Books, by_purpose: [List<Size>], g: Int, window: Window) {
   require 0 <= g < books.gifts.size,
     window.purpose == books.gift_purposes[g],
@@ -77,15 +76,7 @@ proof fn window_fits(books: Books, by_purpose: [List<Size>], g: Int, window: Win
 
   claim fits_window(books, by_purpose, g, window)
 
-  prove every i in 0..list.size {
-    has_started(gift, books.expenses[list[i]]) == (i >= window.start)
-  }
-
-  prove every i in 0..list.size {
-    has_expired(gift, books.expenses[list[i]]) == (i >= window.end)
-  }
-
-  prove window.start <= window.end
+  // The list is by date, so what's true at each edge of the window is true beyond it.
   prove every i in 0..list.size {
     is_eligible(books, g, list[i]) == (window.start <= i < window.end)
   }

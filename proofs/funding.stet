@@ -74,8 +74,6 @@ proof fn one_more_expense(
   require has_payments(before, payers, g, expense), 0 <= expense < payers.size
   require is_extended(before, after, expense, paid_by(payers[expense], g))
   claim has_payments(after, payers, g, expense + 1)
-
-  prove rules.paid(before, expense) == 0
 }
 
 proof fn sum_by_gift(payers: [Payer], gift_count: Int) {

@@ -42,23 +42,6 @@ spec fn is_measured(parents: [Size?], depths: [Size], seen: [Bool], at: Int) -> 
     and if parents[at] is some(parent) { seen[parent] } else { true }
 }
 
-// Going up by name and going up by position are the same.
-proof fn step_up(
-  purposes: [Purpose],
-  positions: Map<Text, Size>,
-  parents: [Size?],
-  at: Int,
-  outer: Str,
-  steps: Int,
-) {
-  require is_index_of(positions, purposes), are_parents(purposes, parents), 0 <= at < purposes.size
-  claim rules.is_part_of(purposes, purposes[at].name, outer, steps)
-    == (purposes[at].name == outer
-      or (steps > 0
-        and parents[at] is some(parent)
-        and rules.is_part_of(purposes, purposes[parent].name, outer, steps - 1)))
-}
-
 proof fn follows_chain(
   purposes: [Purpose],
   positions: Map<Text, Size>,
@@ -77,7 +60,6 @@ proof fn follows_chain(
 
   if from + 1 < chain.size {
     follows_chain(purposes, positions, parents, chain, from + 1, steps - 1)
-    step_up(purposes, positions, parents, chain[from + 1], purposes[chain[0]].name, steps)
   }
 }
 
@@ -114,7 +96,6 @@ proof fn is_no_deeper(
 
   decreases max(steps, 0)
 
-  step_up(purposes, positions, parents, inner, purposes[outer].name, steps)
   if steps > 0 and parents[inner] is some(parent) {
     is_no_deeper(purposes, positions, parents, depths, parent, outer, steps - 1)
   }
@@ -144,6 +125,5 @@ pub proof fn under_is_part_of(tree: PurposeTree, inner: Int, outer: Int, steps: 
     == rules.is_part_of(tree.purposes, tree.purposes[inner].name, tree.purposes[outer].name, steps)
   decreases tree.depths[inner]
 
-  step_up(tree.purposes, tree.positions, tree.parents, inner, tree.purposes[outer].name, steps)
   if tree.parents[inner] is some(parent) { under_is_part_of(tree, parent, outer, steps - 1) }
 }

@@ -200,7 +200,6 @@ spec fn has_moved(
         }))
 }
 
-// Any new move is the reverse of one that went down, so it goes up.
 proof fn moving_keeps_guide(books: Books, before: Funding, after: Funding, heights: Heights) {
   require heights.gift_count == books.gifts.size, heights.expense_count() == books.expenses.size
   require is_guided(books, before, heights), went_down(books, before, after, heights)
@@ -211,6 +210,7 @@ proof fn moving_keeps_guide(books: Books, before: Funding, after: Funding, heigh
     }
   }
 
+  // Any new move is the reverse of one that went down, so it goes up.
   prove every from: Node {
     every to: Node {
       capacity(books, after, from, to) <= capacity(books, before, from, to)
@@ -260,9 +260,6 @@ proof fn limit_is_the_rule(books: Books, g: Int, e: Int, cents: Int) {
     books.gift_purposes[g],
     books.tree.purposes.size,
   )
-  share = books.gifts[g].share
-  prove (cents * share.denominator <= books.expenses[e].amount * share.numerator)
-    == (cents <= share_of(books, g, e))
 }
 
 proof fn report_fits(search: Search, today: Int, plan: Plan, certificate: Certificate, g: Size) {
@@ -290,12 +287,14 @@ proof fn report_fits(search: Search, today: Int, plan: Plan, certificate: Certif
     limit_is_the_rule(books, g, e, rules.paid(report, e))
   }
 
+  // A payment could be taken back, and no move leads out of what was stuck earlier.
   prove every e in 0..books.expenses.size {
     certificate.expenses[e] >= certificate.gifts[g] or rules.paid(report, e) == 0
   } by {
     prove capacity(books, search.funding, :expense(e), :gift(g)) == rules.paid(report, e)
   }
 
+  // In the same way, a stuck gift can't have room to pay more of what wasn't stuck by then.
   prove every e in 0..books.expenses.size {
     certificate.expenses[e] <= certificate.gifts[g]
       or not rules.is_allowed(
