@@ -18,6 +18,8 @@
 5. No plan that keeps the donors' conditions uses less general money.
 6. Gifts that expire soonest are used first: whatever day you pick, no such plan spends more of the
    gifts that expire by then.
+7. Records that fit together always get a plan. Others are refused, for a fault that they really have.
+8. A report lists each expense that its gift pays toward once, in order, and no payment of zero.
 
 ## Other rules that a user would notice
 - A gift with no last day is used after all that have one.
@@ -29,7 +31,7 @@
 - Every expense needs a listed purpose, even one that no gift is for, so that a misspelling can't
   quietly cost general money. There may be several purposes at the top.
 - Names and ids are compared exactly, including their case. A gift and an expense may share an id.
-- Amounts and shares of zero are accepted. A report never lists a payment of zero.
+- Amounts and shares of zero are accepted.
 - A gift whose last day is before its first is refused, and so are expenses that add up to more than
   2^63 - 1 cents.
 - The library doesn't know today's date, so `unspent` includes money that has expired. What becomes

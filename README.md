@@ -56,15 +56,20 @@ fn main() -> Result<(), Box<dyn std::error::Error>> {
 - Records that don't fit together, such as an id that's listed twice or a purpose that isn't listed,
   give `stet::Error::Failed(Problem)`, which names the record. A negative amount, a share outside 0
   to 1 or a date that doesn't exist gives `stet::Error::Call`, whose `kind` is `InvalidArgument`.
-- Each plan is checked before it's returned. One that failed would give `stet::Error::Call`, with the
-  `kind` `Aborted` and the message "the search made a plan that breaks a rule". That would be a bug
-  in the library and not in your records. Your program carries on, and may call again.
+- Each plan is also checked before it's returned, and is proved always to pass. If a fault in the
+  compiler or the machine made one fail, you'd get `stet::Error::Call` in its place, with the `kind`
+  `Aborted` and the message "the search made a plan that breaks a rule". Your program carries on.
 
 A year of 200 gifts and 5,000 expenses takes about 10 ms, and one of 2,000 and 50,000 about a second.
 
 ## What's proved, and what's tested
-**These rules are checked on every call.** The check is proved never to pass a plan that breaks one,
-so you'd get `Aborted` in place of such a plan. rules.stet has their exact wording.
+**These are proved of `allocate`, for every input.** input_rules.stet and rules.stet have their
+exact wording.
+- Every call ends with a plan or a `Problem`. It never panics or loops forever.
+- You get a plan just when your records fit together: no name or id is listed twice, each purpose
+  that's named is listed, none is a part of itself, no gift ends before it starts, and the expenses
+  add up to at most 2^63 - 1 cents.
+- A `Problem` is true of the record that it names. If there are several, you're told of one.
 - No gift is spent outside its purpose, dates or share, or beyond its amount. Its payments add up to
   what its report says is spent, and that and the unspent part add up to the gift.
 - A report lists no payment of zero and no expense twice, and is in the order of your expenses.
@@ -72,18 +77,29 @@ so you'd get `Aborted` in place of such a plan. rules.stet has their exact wordi
 - No plan that keeps those rules uses less general money.
 - Whatever day you pick, no such plan spends more of the gifts that expire by then.
 
+**Where the proofs stop.** They begin once your arguments have crossed from Rust, and end before the
+result crosses back. They suppose that memory doesn't run out, and that Stet's standard library does
+what it says. They show that a call ends, but not how soon.
+
 **These are only tested:**
-- That the search always ends with a plan that passes the check. It's compared with every possible
-  plan for tiny years, and with a min-cut formula for larger ones.
-- Which of two gifts that expire together is used first.
-- Which input is refused, and how values pass to and from Rust.
+- Which of two gifts that expire together is used first. The gifts are proved to be sorted as
+  NOTES.md says, but that each then spends all that the earlier ones leave possible is only compared
+  with three models, on random trees of up to 26 purposes: every possible plan for 3 gifts, a min-cut
+  formula for 7, and a textbook maximum flow for up to 60.
+- That a gift pays its earliest expenses first, when nothing needs rearranging.
+- The wording of a `Problem`'s message.
+- How values and errors pass to and from Rust. That includes `InvalidArgument`, which is checked at
+  run time, and `Aborted`, which test/failed_check.sh brings about with a broken search.
+- That very large years finish. The tests print their times, but set no limit on them.
 
 ## Where things are
 | File | What it has |
 |-|-|
 | giftplan.stet | `allocate` and its claims |
+| input_rules.stet, rules.stet | The terms that those claims use |
 | records.stet, plan.stet | What's passed in, and what comes back |
 | books.stet, purpose_tree.stet | The checks on input |
 | search.stet | The search, which uses priority, eligibility, funding and heights |
-| audit.stet, certificate.stet | The check that a plan is valid and the best, with lemmas in proofs/ |
+| audit.stet, certificate.stet | The check that a plan is valid and the best |
+| proofs/ | Each module's lemmas, and saved proofs in found/ |
 | hosts/rust/ | The small caller and its tests, which test/hosts.sh runs |

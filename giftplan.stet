@@ -26,7 +26,8 @@ export fn allocate(purposes: [Purpose], gifts: [Gift], expenses: [Expense]) -> P
   claim if succeeds { rules.is_cheapest(purposes, gifts, expenses, result) }
   claim if succeeds { rules.favors_expiring(purposes, gifts, expenses, result) }
 
-  // Every call ends with a plan or a Problem. So the check below always passes.
+  // Every call ends with a plan or a Problem. So the check below always passes. It's kept as a
+  // second guard, whose own proof doesn't depend on the search's.
   claim terminates
   claim never panics
 

@@ -144,7 +144,6 @@ data Circle { members: List<Size> }
 // std's graph could do this, but doesn't claim that a cycle which it reports is real.
 fn measure_depths(parents: [Size?]) -> List<Size> fails Circle {
   proved require are_in_range(parents)
-
   claim if succeeds { are_depths(parents, result) }
   claim if fails circle { is_circle(parents, circle.members) }
 
@@ -182,7 +181,6 @@ fn measure_depths(parents: [Size?]) -> List<Size> fails Circle {
 // returns the new ones.
 fn climb(parents: [Size?], edit seen: List<Bool>, start: Size) -> List<Size> fails Circle {
   proved require are_in_range(parents)
-
   proved require start < parents.size, seen.size == parents.size
   claim seen.size == parents.size
   claim if succeeds { seen[start] and is_trail(parents, old seen, seen, result) }
