@@ -1,6 +1,6 @@
 //! Runs years that are far larger than a church's, in shapes that make the search work hard. A slow
 //! search shows as a run that takes minutes. The test prints its times, with `--nocapture`.
-use std::time::Instant;
+use std::time::{Duration, Instant};
 use stet_giftplan::{allocate, Expense, Gift, Plan, Purpose, Share, TimeDate};
 
 const GIFTS: i64 = 2_000;
@@ -107,4 +107,28 @@ fn every_gift_pays_a_little_of_every_expense() {
     let gifts: Vec<_> = (0..200).map(|id| Gift { share, ..gift(id, 0, 400_000) }).collect();
     let expenses: Vec<_> = (0..5_000).map(|id| expense(id, 1, id % DAYS, 15_000)).collect();
     assert_eq!(timed_plan("small shares", &gifts, &expenses).general_total, 0);
+}
+
+/// Each gift has two days, and pays the first one's bill, so the last bill is left unfunded. Money
+/// that's given for the first bill can only be used by moving every one of these gifts along.
+fn chain(bill: i64) -> (Vec<Gift>, Vec<Expense>) {
+    let gifts = (0..DAYS - 1).map(|on| Gift {
+        first_day: Some(day(on)),
+        last_day: Some(day(on + 1)),
+        ..gift(-1 - on, 2, 1_000_00)
+    });
+    let expenses = (0..DAYS).map(|on| expense(-1 - on, if on == 0 { 9 } else { 2 }, on, bill));
+    (gifts.collect(), expenses.collect())
+}
+
+#[test]
+fn a_chain_of_gifts_does_not_hold_up_the_gifts_for_another_purpose() {
+    let (mut gifts, mut expenses) = chain(1_000_00);
+    gifts.push(Gift { last_day: Some(day(DAYS - 1)), ..gift(-1_000, 9, 500_00) });
+    gifts.extend((0..1_600).map(|id| gift(id, 1, 16_000_00)));
+    expenses.extend((0..49_000).map(|id| expense(id, 1, id % DAYS, 500_00)));
+
+    let start = Instant::now();
+    assert_eq!(timed_plan("beside a chain", &gifts, &expenses).general_total, 500_00);
+    assert!(start.elapsed() < Duration::from_secs(30));
 }
