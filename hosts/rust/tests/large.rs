@@ -1,5 +1,5 @@
-//! Runs years that are far larger than a church's, in shapes that make the search work hard. A slow
-//! search shows as a run that takes minutes. The test prints its times, with `--nocapture`.
+//! Runs years that are far larger than a church's, in shapes that make the search work hard. Each
+//! has to be planned within a time limit. The test prints its times, with `--nocapture`.
 use std::time::{Duration, Instant};
 use stet_giftplan::{allocate, Expense, Gift, Plan, Purpose, Share, TimeDate};
 
@@ -11,6 +11,9 @@ const PURPOSES: i64 = 85;
 
 /// The test's year has 12 months of 28 days.
 const DAYS: i64 = 336;
+
+/// A plan should take seconds, and not minutes. This leaves room for a slow or busy machine.
+const TIME_LIMIT: Duration = Duration::from_secs(30);
 
 fn day(number: i64) -> TimeDate {
     TimeDate { year: 2026, month: 1 + number / 28, day: 1 + number % 28 }
@@ -43,7 +46,9 @@ fn timed_plan(name: &str, gifts: &[Gift], expenses: &[Expense]) -> Plan {
 
     let start = Instant::now();
     let plan = allocate(&purposes, gifts, expenses).unwrap();
-    println!("{name}: {} gifts, {} expenses, {:.2?}", gifts.len(), expenses.len(), start.elapsed());
+    let time = start.elapsed();
+    println!("{name}: {} gifts, {} expenses, {time:.2?}", gifts.len(), expenses.len());
+    assert!(time < TIME_LIMIT, "{name} took {time:.0?}");
 
     let mut funded = plan.general.clone();
     for payment in plan.gifts.iter().flat_map(|report| &report.payments) {
@@ -127,8 +132,54 @@ fn a_chain_of_gifts_does_not_hold_up_the_gifts_for_another_purpose() {
     gifts.push(Gift { last_day: Some(day(DAYS - 1)), ..gift(-1_000, 9, 500_00) });
     gifts.extend((0..1_600).map(|id| gift(id, 1, 16_000_00)));
     expenses.extend((0..49_000).map(|id| expense(id, 1, id % DAYS, 500_00)));
-
-    let start = Instant::now();
     assert_eq!(timed_plan("beside a chain", &gifts, &expenses).general_total, 500_00);
-    assert!(start.elapsed() < Duration::from_secs(30));
+}
+
+/// Draws a crowd of gifts that add up to more than their expenses, and puts a chain beside it in
+/// each way that it can meet them: not at all, with room at its far end, or with room at each step.
+fn crowded_years(gift_count: i64, expense_count: i64) {
+    let mut dice = Dice(gift_count as u64);
+
+    // The first is for the chain's first bill alone. The second pays an expense of the crowd's, and
+    // can make way for them by paying that bill instead.
+    let apart = Gift { last_day: Some(day(DAYS - 1)), ..gift(-1_000, 9, 500_00) };
+    let bridge = Gift { last_day: Some(day(0)), ..gift(-1_000, 0, 500_00) };
+    for (name, link, short_by) in
+        [("apart", &apart, 0), ("far end", &bridge, 0), ("each step", &bridge, 1)]
+    {
+        let (mut gifts, mut expenses) = chain(1_000_00 + short_by);
+        gifts.push(link.clone());
+        expenses.insert(0, expense(-1_000, 1, 0, 500_00));
+
+        // Some expenses are voided, and so are for nothing.
+        let mut total = 0;
+        for id in 0..expense_count {
+            let amount = if dice.below(50) == 0 { 0 } else { dice.below(1 << 30) };
+            expenses.push(expense(id, 5 + dice.below(4), dice.below(DAYS), amount));
+            total += amount;
+        }
+
+        let least_share = [1, 2, 4][dice.below(3) as usize];
+        gifts.extend((0..gift_count).map(|id| Gift {
+            first_day: (dice.below(2) == 0).then(|| day(dice.below(DAYS / 4))),
+            share: Share { numerator: 1, denominator: 1 + dice.below(least_share) },
+            ..gift(id, 1, total / gift_count * (50 + dice.below(130)) / 100)
+        }));
+        timed_plan(&format!("a crowd and a chain, {name}"), &gifts, &expenses);
+    }
+}
+
+#[test]
+fn a_crowd_of_gifts_that_each_pay_many_expenses() {
+    crowded_years(1_600, 40_000);
+}
+
+#[test]
+fn a_crowd_of_gifts_as_large_as_their_expenses() {
+    crowded_years(7_000, 7_000);
+}
+
+#[test]
+fn a_crowd_of_gifts_for_one_large_bill() {
+    crowded_years(20_000, 1);
 }
