@@ -14,7 +14,7 @@ pub type Funding {
   pub readonly unspent: List<Cents>,
   // What each expense still needs.
   pub readonly unfunded: List<Cents>,
-  // The gifts that pay something toward each expense.
+  // The gifts that pay something toward each expense, in order. One bill may have thousands.
   pub readonly payers: List<List<Payer>>,
   // The gifts' and the expenses' whole amounts.
   pub readonly given: ProofOnly<List<Cents>>,
@@ -113,7 +113,22 @@ pub fn Funding.paid(self, gift: Size, expense: Size) -> Cents {
   claim result == @pays(gift, expense)
   claim never panics
 
-  @payers[expense].first_where(payer => payer.gift == gift)?.amount else 0
+  payers = @payers[expense]
+  at = place_of(payers, gift)
+  if at < payers.size and payers[at].gift == gift { payers[at].amount } else { 0 }
+}
+
+// Returns where the gift is among an expense's payers, or else where it would go.
+pub fn place_of(payers: [Payer], gift: Size) -> Size {
+  proved require are_in_order(payers)
+  claim result <= payers.size
+  claim every at in 0..payers.size { (at < result) == (payers[at].gift < gift) }
+  claim paid_by(payers, gift)
+    == if result < payers.size and payers[result].gift == gift { payers[result].amount } else { 0 }
+  claim never panics
+
+  proof pays_what_is_listed(payers, gift)
+  payers.partition_point(payer => payer.gift < gift)
 }
 
 // Returns how much more the gift's share lets it pay toward the expense.
@@ -139,10 +154,11 @@ pub fn Funding.pay(edit self, gift: Size, expense: Size, amount: Cents) {
   @unspent[gift] -= amount
   @unfunded[expense] -= amount
   edit payers = @payers[expense]
-  if payers.find_where(payer => payer.gift == gift) is some(at) {
+  at = place_of(payers, gift)
+  if at < payers.size and payers[at].gift == gift {
     payers[at].amount += amount
   } else {
-    payers.push(Payer { gift, amount })
+    payers.insert(at, Payer { gift, amount })
   }
 }
 
@@ -151,12 +167,11 @@ pub fn Funding.take_back(edit self, gift: Size, expense: Size, amount: Cents) {
   claim differ_by(old self, self, gift, expense, -amount)
   claim never panics
 
-  proof pays_what_is_listed(@payers[expense], @given.size, gift)
   prove @pays(gift, expense) <= spent_by(@payers, gift)
   edit payers = @payers[expense]
-  at = payers.find_where(payer => payer.gift == gift) else panic("only a payer takes money back")
+  at = place_of(payers, gift)
   payers[at].amount -= amount
-  if payers[at].amount == 0 { _ = payers.swap_remove(at) }
+  if payers[at].amount == 0 { _ = payers.remove(at) }
   @unspent[gift] += amount
   @unfunded[expense] += amount
 }

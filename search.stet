@@ -11,7 +11,7 @@
 import ./books { Books }
 import ./certificate { Certificate, fits_report, never_stuck }
 import ./eligibility { Eligibility, is_eligible, lists_the_eligible }
-import ./funding { Funding, share_of }
+import ./funding { Funding, place_of, share_of }
 import ./heights { Heights, Node, is_lifted }
 import ./plan { Plan }
 import ./priority
@@ -28,6 +28,8 @@ type Search {
   heights: Heights,
   // For each gift, how many of its expenses have been ruled out at its present height.
   tried: List<Size>,
+  // For each expense, how many of the gifts have been ruled out at its present height.
+  asked: List<Size>,
 }
   claim @eligibility.fits(@books), @funding.is_for(@books), @tried.size == @books.gifts.size
   claim @heights.gift_count == @books.gifts.size, @heights.expense_count() == @books.expenses.size
@@ -36,6 +38,8 @@ type Search {
   claim every g in 0..@tried.size {
     are_ruled_out(@books, @funding, @heights, g, @eligibility.listed(g), @tried[g])
   }
+  claim @asked.size == @books.expenses.size
+  claim every e in 0..@asked.size { are_asked(@books, @funding, @heights, e, @asked[e]) }
 
 pub fn best_plan(books: Books) -> (Plan, Certificate) {
   claim result.1.fits(books, result.0)
@@ -48,6 +52,7 @@ pub fn best_plan(books: Books) -> (Plan, Certificate) {
     funding: Funding(books),
     heights: Heights(books.gifts.size, books.expenses.size),
     tried: List.filled(books.gifts.size, 0),
+    asked: List.filled(books.expenses.size, 0),
   }
 
   order = priority.most_urgent_first(books)
@@ -101,7 +106,7 @@ fn Search.spend(edit self, gift: Size) {
 // Finds a move from this node to one that's just below it.
 fn Search.step_down(edit self, node: Node) -> Node? {
   proved require @heights.level(node) >= 0, @heights.has(node)
-  claim identical(self, Search { ..old self, tried: @tried })
+  claim identical(self, Search { ..old self, tried: @tried, asked: @asked })
   claim if result is some(next) { goes_down(@books, @funding, @heights, node, next) }
   claim if result is none { @is_dead_end(node) }
   claim never panics
@@ -126,9 +131,21 @@ fn Search.step_down(edit self, node: Node) -> Node? {
     }
     :expense(expense) => {
       proof funding.lists_the_payers(@funding, expense)
-      payer =
-        try @funding.payers[expense].first_where(payer => @is_below(:gift(payer.gift), height))
-      :gift(payer.gift)
+      payers = @funding.payers[expense]
+      for at in place_of(payers, @asked[expense])..payers.size {
+        invariant every i in 0..at {
+          not goes_down(@books, @funding, @heights, node, :gift(payers[i].gift))
+        }
+
+        gift = payers[at].gift
+        if @is_below(:gift(gift), height) {
+          @asked[expense] = gift
+          return :gift(gift)
+        }
+      }
+
+      @asked[expense] = 0  // The expense is about to be lifted.
+      none
     }
   }
 }

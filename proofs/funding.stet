@@ -2,12 +2,15 @@
 
 part of funding
 
-// Each is one of the gifts, pays something, and is listed once.
+// Each is one of the gifts, pays something, and is listed once, in order.
 spec fn are_payers(payers: [Payer], gift_count: Int) -> Bool {
-  (every payer in payers { payer.gift < gift_count and payer.amount > 0 })
-    and every j in 0..payers.size {
-      every i in 0..j { payers[i].gift != payers[j].gift }
-    }
+  (every payer in payers { payer.gift < gift_count and payer.amount > 0 }) and are_in_order(payers)
+}
+
+pub spec fn are_in_order(payers: [Payer]) -> Bool {
+  every j in 0..payers.size {
+    every i in 0..j { payers[i].gift < payers[j].gift }
+  }
 }
 
 pub spec fn paid_by(payers: [Payer], gift: Int) -> Int {
@@ -51,17 +54,15 @@ spec fn is_extended(before: GiftReport, after: GiftReport, expense: Int, amount:
     and after.payments[count].amount == amount
 }
 
-proof fn pays_what_is_listed(payers: [Payer], gift_count: Int, gift: Int) {
-  require are_payers(payers, gift_count)
+proof fn pays_what_is_listed(payers: [Payer], gift: Int) {
+  require are_in_order(payers)
   claim every payer in payers {
     if payer.gift == gift { paid_by(payers, gift) == payer.amount }
   }
 
   claim paid_by(payers, gift) == 0 or any payer in payers { payer.gift == gift }
 
-  if payers.size > 0 {
-    pays_what_is_listed(payers[..payers.size - 1], gift_count, gift)
-  }
+  if payers.size > 0 { pays_what_is_listed(payers[..payers.size - 1], gift) }
 }
 
 proof fn one_more_expense(

@@ -67,9 +67,17 @@ spec fn are_ruled_out(
   }
 }
 
+spec fn are_asked(books: Books, funding: Funding, heights: Heights, e: Size, count: Int) -> Bool {
+  every g: Size {
+    g >= count or not goes_down(books, funding, heights, :expense(e), :gift(g))
+  }
+}
+
 spec fn Search.is_dead_end(self, node: Node) -> Bool {
-  (every to: Node { not goes_down(@books, @funding, @heights, node, to) })
-    and if node is :gift(g) { g < @tried.size and @tried[g] == 0 } else { true }
+  (every to: Node { not goes_down(@books, @funding, @heights, node, to) }) and match node {
+    :gift(g) => g < @tried.size and @tried[g] == 0
+    :expense(e) => e < @asked.size and @asked[e] == 0
+  }
 }
 
 spec fn is_path(books: Books, funding: Funding, heights: Heights, path: [Node]) -> Bool {
