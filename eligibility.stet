@@ -8,12 +8,12 @@ part proofs/eligibility
 
 pub type Eligibility {
   // For each purpose that has a gift, the expenses within it, by date.
-  by_purpose: List<List<Size>>,
+  pub readonly by_purpose: List<List<Size>>,
   // For each gift, the part of its purpose's list that's within its dates.
-  windows: List<Window>,
+  pub readonly windows: List<Window>,
 }
 
-type Window { purpose: Size, start: Size, end: Size }
+pub data Window { purpose: Size, start: Size, end: Size }
 
 pub spec fn is_eligible(books: Books, g: Int, e: Int) -> Bool {
   opaque

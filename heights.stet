@@ -49,6 +49,10 @@ pub spec fn Heights.level(self, node: Node) -> Int {
   if @has(node) { height_of(@standings[@index(node)]) } else { -1 }
 }
 
+pub spec fn Heights.is_under(self, node: Node, limit: Size?) -> Bool {
+  @level(node) >= 0 and if limit is some(top) { @level(node) < top } else { true }
+}
+
 // The deadline at which the node became stuck, or else `never_stuck`.
 pub spec fn Heights.stuck_at(self, node: Node) -> Int {
   opaque
@@ -127,6 +131,20 @@ pub fn Heights.get(self, node: Node) -> Size? {
   claim never panics
 
   if @standings[@position(node)] is :height(height) { height } else { none }
+}
+
+// What's stuck is lower than nothing, and anything else is lower than a limit of none.
+pub fn is_lower(height: Size?, limit: Size?) -> Bool {
+  ours = height else return false
+  if limit is some(top) { ours < top } else { true }
+}
+
+pub fn Heights.is_below(self, node: Node, limit: Size?) -> Bool {
+  proved require @has(node)
+  claim result == @is_under(node, limit)
+  claim never panics
+
+  is_lower(@get(node), limit)
 }
 
 // Lifts a node that has no move down to just above its lowest neighbor. `lowest` is none if all of

@@ -167,6 +167,18 @@ test "in a larger year, each gift spends all that the more favored ones leave po
   }
 }
 
+test "each gift spends all that it can, even where whole blocks are passed over" (seed: u64) {
+  var rng = random.new(seed)
+  expense_count = 300 + rng.below(500)
+  var year = random_year(edit rng, 5, expense_count, 1_000)
+  for edit gift in year.gifts { gift.amount *= expense_count / 10 }
+  spending = checked_spending(year, year.plan())
+  gifts = favored_first(year.gifts)
+  for count in 1..=gifts.size {
+    expect spending[..count].sum() == most_spendable(gifts[..count], year.expenses)
+  }
+}
+
 // Sends up to `most` from a node to the last one, by any path that has room. Returns what it sent.
 fn send(edit room: List<List<Int>>, edit seen: List<Bool>, node: Size, most: Int) -> Int {
   if node == room.size - 1 { return most }

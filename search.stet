@@ -11,6 +11,7 @@
 import ./books { Books }
 import ./certificate { Certificate, fits_report, never_stuck }
 import ./eligibility { Eligibility, is_eligible, lists_the_eligible }
+import ./floors { Floors, rising_keeps_floors }
 import ./funding { Funding, place_of, share_of }
 import ./heights { Heights, Node, is_lifted }
 import ./plan { Plan }
@@ -26,6 +27,7 @@ type Search {
   eligibility: Eligibility,
   funding: Funding,
   heights: Heights,
+  floors: Floors,
   // For each gift, how many of its expenses have been ruled out at its present height.
   tried: List<Size>,
   // For each expense, how many of the gifts have been ruled out at its present height.
@@ -34,7 +36,8 @@ type Search {
   claim @eligibility.fits(@books), @funding.is_for(@books), @tried.size == @books.gifts.size
   claim @heights.gift_count == @books.gifts.size, @heights.expense_count() == @books.expenses.size
   claim keeps_limits(@books, @funding)
-  claim is_guided(@books, @funding, @heights)
+  claim is_guided(@books, @funding, @heights), @floors.hold(@eligibility, @heights)
+  claim every g in 0..@tried.size { @tried[g] <= @eligibility.listed(g).size }
   claim every g in 0..@tried.size {
     are_ruled_out(@books, @funding, @heights, g, @eligibility.listed(g), @tried[g])
   }
@@ -46,9 +49,11 @@ pub fn best_plan(books: Books) -> (Plan, Certificate) {
   claim never panics
   claim terminates
 
+  eligibility = Eligibility(books)
   var search = Search {
     books,
-    eligibility: Eligibility(books),
+    floors: Floors(eligibility),
+    eligibility,
     funding: Funding(books),
     heights: Heights(books.gifts.size, books.expenses.size),
     tried: List.filled(books.gifts.size, 0),
@@ -106,7 +111,7 @@ fn Search.spend(edit self, gift: Size) {
 // Finds a move from this node to one that's just below it.
 fn Search.step_down(edit self, node: Node) -> Node? {
   proved require @heights.level(node) >= 0, @heights.has(node)
-  claim identical(self, Search { ..old self, tried: @tried, asked: @asked })
+  claim identical(self, Search { ..old self, tried: @tried, asked: @asked, floors: @floors })
   claim if result is some(next) { goes_down(@books, @funding, @heights, node, next) }
   claim if result is none { @is_dead_end(node) }
   claim never panics
@@ -115,15 +120,9 @@ fn Search.step_down(edit self, node: Node) -> Node? {
   match node {
     :gift(gift) => {
       proof lists_the_eligible(@eligibility, @books, gift)
-      expenses = @eligibility.expenses(gift)
-      for at in @tried[gift]..expenses.size {
-        invariant are_ruled_out(@books, @funding, @heights, gift, expenses, at)
-
-        expense = expenses[at]
-        if @is_below(:expense(expense), height) and @funding.room(@books, gift, expense) > 0 {
-          @tried[gift] = at
-          return :expense(expense)
-        }
+      if @first_move(gift, @tried[gift], height) is some(at) {
+        @tried[gift] = at
+        return :expense(@eligibility.expenses(gift)[at])
       }
 
       @tried[gift] = 0  // The gift is about to be lifted.
@@ -138,7 +137,7 @@ fn Search.step_down(edit self, node: Node) -> Node? {
         }
 
         gift = payers[at].gift
-        if @is_below(:gift(gift), height) {
+        if @heights.is_below(:gift(gift), height) {
           @asked[expense] = gift
           return :gift(gift)
         }
@@ -154,7 +153,7 @@ fn Search.lift(edit self, node: Node, deadline: Int) {
   proved require @heights.level(node) >= 0, @heights.has(node), @is_dead_end(node)
   proved require if node is :expense(expense) { @funding.unfunded[expense] == 0 }
   proved require deadline < never_stuck, is_stuck_by(@heights, deadline)
-  claim identical(self, Search { ..old self, heights: @heights })
+  claim identical(self, Search { ..old self, heights: @heights, floors: @floors })
   claim @heights.headroom() < (old @heights).headroom()
   claim only_stuck_now(old @heights, @heights, deadline)
   claim every other: Node {
@@ -169,28 +168,34 @@ fn Search.lift(edit self, node: Node, deadline: Int) {
   lowest = @lowest_neighbor(node)
   @heights.lift(node, lowest, deadline)
   proof lifting_keeps_guide(@books, @funding, old @heights, @heights, node, lowest, deadline)
+  proof rising_keeps_floors(@floors, @eligibility, old @heights, @heights)
 }
 
 // Returns the least height that one move from this node can reach.
-fn Search.lowest_neighbor(self, node: Node) -> Size? {
+fn Search.lowest_neighbor(edit self, node: Node) -> Size? {
   proved require @heights.has(node)
+  claim identical(self, Search { ..old self, floors: @floors })
   claim is_lowest(@books, @funding, @heights, node, result)
   claim never panics
+  claim terminates
 
   var lowest: Size? = none
   match node {
     :gift(gift) => {
       proof lists_the_eligible(@eligibility, @books, gift)
-      expenses = @eligibility.expenses(gift)
-      for at, expense in expenses {
+      spec listed = @eligibility.listed(gift)
+      var next: Size = 0
+      while @first_move(gift, next, lowest) is some(at) {
+        invariant identical(self, Search { ..old self, floors: @floors }), next <= listed.size
         invariant is_reached(@books, @funding, @heights, node, lowest)
-        invariant every i in 0..at {
-          is_no_lower(@books, @funding, @heights, node, :expense(expenses[i]), lowest)
+        invariant every i in 0..next {
+          is_no_lower(@books, @funding, @heights, node, :expense(listed[i]), lowest)
         }
 
-        if @is_below(:expense(expense), lowest) and @funding.room(@books, gift, expense) > 0 {
-          lowest = @heights.get(:expense(expense))
-        }
+        decreases listed.size - next
+
+        lowest = @heights.get(:expense(@eligibility.expenses(gift)[at]))
+        next = at + 1
       }
     }
     :expense(expense) => {
@@ -200,7 +205,7 @@ fn Search.lowest_neighbor(self, node: Node) -> Size? {
           is_no_lower(@books, @funding, @heights, node, :gift(payers[i].gift), lowest)
         }
 
-        if @is_below(:gift(payer.gift), lowest) { lowest = @heights.get(:gift(payer.gift)) }
+        if @heights.is_below(:gift(payer.gift), lowest) { lowest = @heights.get(:gift(payer.gift)) }
       }
     }
   }
@@ -208,12 +213,40 @@ fn Search.lowest_neighbor(self, node: Node) -> Size? {
   lowest
 }
 
-// A stuck node is below nothing, and any other is below a limit of none.
-fn Search.is_below(self, node: Node, limit: Size?) -> Bool {
-  proved require @heights.has(node)
+// Returns the first position among the gift's expenses, from `from` on, that's below the limit and
+// that the gift has room to pay more of.
+fn Search.first_move(edit self, gift: Size, from: Size, limit: Size?) -> Size? {
+  spec listed = (old @eligibility).listed(gift)
 
-  height = @heights.get(node) else return false
-  if limit is some(top) { height < top } else { true }
+  proved require gift < @books.gifts.size, from <= listed.size
+  claim identical(self, Search { ..old self, floors: @floors })
+  claim if result is some(at) {
+    from <= at < listed.size and is_move_below(@books, @funding, @heights, gift, listed[at], limit)
+  }
+
+  claim every at in from..(result else listed.size) {
+    not is_move_below(@books, @funding, @heights, gift, listed[at], limit)
+  }
+
+  claim never panics
+  claim terminates
+
+  proof lists_the_eligible(@eligibility, @books, gift)
+  expenses = @eligibility.expenses(gift)
+  var next = from
+  while @floors.first_below(@eligibility, @heights, gift, next, limit) is some(at) {
+    invariant identical(self, Search { ..old self, floors: @floors }), from <= next <= listed.size
+    invariant every i in from..next {
+      not is_move_below(@books, @funding, @heights, gift, listed[i], limit)
+    }
+
+    decreases listed.size - next
+
+    if @funding.room(@books, gift, expenses[at]) > 0 { return at }
+    next = at + 1
+  }
+
+  none
 }
 
 // Moves as much money along the path as each of its moves allows, up to `most`.

@@ -36,6 +36,17 @@ spec fn goes_down(books: Books, funding: Funding, heights: Heights, from: Node, 
   capacity(books, funding, from, to) > 0 and is_above(heights, from, to)
 }
 
+spec fn is_move_below(
+  books: Books,
+  funding: Funding,
+  heights: Heights,
+  g: Size,
+  e: Size,
+  limit: Size?,
+) -> Bool {
+  capacity(books, funding, :gift(g), :expense(e)) > 0 and heights.is_under(:expense(e), limit)
+}
+
 // A move never goes down by more than one, and never leads out of what's stuck.
 spec fn allows(heights: Heights, from: Node, to: Node) -> Bool {
   heights.stuck_at(to) <= heights.stuck_at(from)
