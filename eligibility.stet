@@ -7,7 +7,7 @@ import ./records { Expense, Gift }
 part proofs/eligibility
 
 pub type Eligibility {
-  // For each purpose that has a gift, the expenses within it, by date.
+  // For each purpose that has a gift, the expenses within it that cost anything, by date.
   pub readonly by_purpose: List<List<Size>>,
   // For each gift, the part of its purpose's list that's within its dates.
   pub readonly windows: List<Window>,
@@ -20,6 +20,7 @@ pub spec fn is_eligible(books: Books, g: Int, e: Int) -> Bool {
 
   0 <= g < books.gifts.size
     and 0 <= e < books.expenses.size
+    and books.expenses[e].amount > 0
     and books.tree.is_under(books.expense_purposes[e], books.gift_purposes[g])
     and has_started(books.gifts[g], books.expenses[e])
     and not has_expired(books.gifts[g], books.expenses[e])
@@ -104,6 +105,9 @@ fn expenses_by_purpose(books: Books) -> List<List<Size>> {
     invariant every p in 0..parents.size {
       if has_gift[p] { lists[p] == those_under(books, p, by_date[..done]) }
     }
+
+    // No gift would ever lift an expense of zero, so it would hold its block's floor down.
+    if books.expenses[expense].amount == 0 { continue }
 
     spec before = lists
     spec own = books.expense_purposes[expense]

@@ -9,7 +9,9 @@ spec fn is_by_date(books: Books, list: [Size]) -> Bool {
 }
 
 spec fn is_for(books: Books, purpose: Int, e: Int) -> Bool {
-  0 <= e < books.expenses.size and books.tree.is_under(books.expense_purposes[e], purpose)
+  0 <= e < books.expenses.size
+    and books.expenses[e].amount > 0
+    and books.tree.is_under(books.expense_purposes[e], purpose)
 }
 
 spec fn those_under(books: Books, purpose: Int, list: [Size]) -> [Size] {
