@@ -56,7 +56,6 @@ pub fn Floors.first_below(
 
   window = eligibility.windows[gift]
   expenses = eligibility.by_purpose[window.purpose]
-  prove every at in window.start..window.end { expenses[at] == listed[at - window.start] }
   found = try scan(
     edit @by_purpose[window.purpose],
     expenses,
@@ -90,6 +89,8 @@ fn scan(
   var at = start
   while at < end {
     invariant start <= at <= end, are_floors(floors, expenses, heights)
+
+    // Whatever was passed over is no lower than its floor, and so no lower than the limit.
     invariant every i in start..at { not heights.is_under(:expense(expenses[i]), limit) }
     decreases end - at
 

@@ -127,7 +127,6 @@ pub fn place_of(payers: [Payer], gift: Size) -> Size {
     == if result < payers.size and payers[result].gift == gift { payers[result].amount } else { 0 }
   claim never panics
 
-  proof pays_what_is_listed(payers, gift)
   payers.partition_point(payer => payer.gift < gift)
 }
 
@@ -167,7 +166,6 @@ pub fn Funding.take_back(edit self, gift: Size, expense: Size, amount: Cents) {
   claim differ_by(old self, self, gift, expense, -amount)
   claim never panics
 
-  prove @pays(gift, expense) <= spent_by(@payers, gift)
   edit payers = @payers[expense]
   at = place_of(payers, gift)
   payers[at].amount -= amount

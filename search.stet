@@ -186,7 +186,6 @@ fn Search.lowest_neighbor(edit self, node: Node) -> Size? {
       spec listed = @eligibility.listed(gift)
       var next: Size = 0
       while @first_move(gift, next, lowest) is some(at) {
-        invariant identical(self, Search { ..old self, floors: @floors }), next <= listed.size
         invariant is_reached(@books, @funding, @heights, node, lowest)
         invariant every i in 0..next {
           is_no_lower(@books, @funding, @heights, node, :expense(listed[i]), lowest)
@@ -236,10 +235,6 @@ fn Search.first_move(edit self, gift: Size, from: Size, limit: Size?) -> Size? {
   var next = from
   while @floors.first_below(@eligibility, @heights, gift, next, limit) is some(at) {
     invariant identical(self, Search { ..old self, floors: @floors }), from <= next <= listed.size
-    invariant every i in from..next {
-      not is_move_below(@books, @funding, @heights, gift, listed[i], limit)
-    }
-
     decreases listed.size - next
 
     if @funding.room(@books, gift, expenses[at]) > 0 { return at }

@@ -54,17 +54,6 @@ spec fn is_extended(before: GiftReport, after: GiftReport, expense: Int, amount:
     and after.payments[count].amount == amount
 }
 
-proof fn pays_what_is_listed(payers: [Payer], gift: Int) {
-  require are_in_order(payers)
-  claim every payer in payers {
-    if payer.gift == gift { paid_by(payers, gift) == payer.amount }
-  }
-
-  claim paid_by(payers, gift) == 0 or any payer in payers { payer.gift == gift }
-
-  if payers.size > 0 { pays_what_is_listed(payers[..payers.size - 1], gift) }
-}
-
 proof fn one_more_expense(
   before: GiftReport,
   after: GiftReport,

@@ -309,8 +309,6 @@ proof fn report_fits(search: Search, today: Int, plan: Plan, certificate: Certif
   // A payment could be taken back, and no move leads out of what was stuck earlier.
   prove every e in 0..books.expenses.size {
     certificate.expenses[e] >= certificate.gifts[g] or rules.paid(report, e) == 0
-  } by {
-    prove capacity(books, search.funding, :expense(e), :gift(g)) == rules.paid(report, e)
   }
 
   // In the same way, a stuck gift can't have room to pay more of what wasn't stuck by then.
@@ -322,10 +320,6 @@ proof fn report_fits(search: Search, today: Int, plan: Plan, certificate: Certif
         books.expenses[e],
         rules.paid(report, e) + 1,
       )
-  } by {
-    limit_is_the_rule(books, g, e, rules.paid(report, e) + 1)
-    prove capacity(books, search.funding, :gift(g), :expense(e))
-      == limit_of(books, g, e) - rules.paid(report, e)
   }
 }
 
