@@ -52,6 +52,8 @@ fn main() -> Result<(), Box<dyn std::error::Error>> {
 - Amounts are in cents. A gift's `amount` is what there is to spend, so next year pass its `unspent`.
 - A gift may pay for its purpose and any part of it, for expenses dated from `first_day` to
   `last_day`, both included. Its `share` is the most that it pays of each expense, rounded down.
+- Pass each grant as one gift, even if it came in installments. Shares add up, so two gifts that
+  each pay half may pay the whole of an expense.
 - `plan.gifts` and `plan.general` are in the order of your gifts and your expenses.
 - Records that don't fit together, such as an id that's listed twice or a purpose that isn't listed,
   give `stet::Error::Failed(Problem)`, which names the record. A negative amount, a share outside 0
@@ -60,7 +62,10 @@ fn main() -> Result<(), Box<dyn std::error::Error>> {
   compiler or the machine made one fail, you'd get `stet::Error::Call` in its place, with the `kind`
   `Aborted` and the message "the search made a plan that breaks a rule". Your program carries on.
 
-A year of 200 gifts and 5,000 expenses takes about 10 ms, and one of 2,000 and 50,000 about a second.
+A year of 200 gifts and 5,000 expenses usually takes about 10 ms, and one of 2,000 and 50,000 about a
+second. The larger one takes about 5 s if it has a chain of hundreds of short gifts that each have to
+make way for the next. Such a chain costs more beside gifts with tiny shares, and can cost minutes if
+there are also hundreds of expenses so small that no gift's share of them comes to a cent.
 
 ## What's proved, and what's tested
 **These are proved of `allocate`, for every input.** input_rules.stet and rules.stet have their
@@ -90,7 +95,7 @@ what it says. They show that a call ends, but not how soon.
 - The wording of a `Problem`'s message.
 - How values and errors pass to and from Rust. That includes `InvalidArgument`, which is checked at
   run time, and `Aborted`, which test/failed_check.sh brings about with a broken search.
-- That very large years finish. The tests print their times, but set no limit on them.
+- That very large years finish soon. Each one in the tests has 30 seconds.
 
 ## Where things are
 | File | What it has |
@@ -99,7 +104,7 @@ what it says. They show that a call ends, but not how soon.
 | input_rules.stet, rules.stet | The terms that those claims use |
 | records.stet, plan.stet | What's passed in, and what comes back |
 | books.stet, purpose_tree.stet | The checks on input |
-| search.stet | The search, which uses priority, eligibility, funding and heights |
+| search.stet | The search, which uses priority, eligibility, funding, heights and floors |
 | audit.stet, certificate.stet | The check that a plan is valid and the best |
 | proofs/ | Each module's lemmas, and saved proofs in found/ |
 | hosts/rust/ | The small caller and its tests, which test/hosts.sh runs |
