@@ -76,11 +76,11 @@ pub fn Eligibility.expenses(self, gift: Size) -> [Size] {
   @by_purpose[window.purpose][window.start..window.end]
 }
 
-fn has_started(gift: Gift, expense: Expense) -> Bool {
+pub fn has_started(gift: Gift, expense: Expense) -> Bool {
   if gift.first_day is some(first) { first <= expense.date } else { true }
 }
 
-fn has_expired(gift: Gift, expense: Expense) -> Bool {
+pub fn has_expired(gift: Gift, expense: Expense) -> Bool {
   gift.last_day is some(last) and last < expense.date
 }
 

@@ -64,3 +64,37 @@ Problem is Shown {
     }
   }
 }
+
+// A payment that's already in the books, from the gift with one id toward the expense with another.
+pub data Booking { gift: Text, expense: Text, amount: Cents }
+
+// Why the booked payments were refused. A case names the ids that are at fault.
+pub type BookingProblem =
+  | unknown_gift(gift: Text, expense: Text)
+  | unknown_expense(gift: Text, expense: Text)
+  | not_closed(gift: Text, expense: Text)
+  | booked_twice(gift: Text, expense: Text)
+  | outside_purpose(gift: Text, expense: Text)
+  | outside_dates(gift: Text, expense: Text)
+  | above_share(gift: Text, expense: Text)
+  | more_than_gift(Text)
+  | more_than_expense(Text)
+
+BookingProblem is Shown {
+  fn text(self) -> Text {
+    match self {
+      :unknown_gift(gift, expense) => "{payment(gift, expense)} is from a gift that isn't listed"
+      :unknown_expense(gift, expense) =>
+        "{payment(gift, expense)} is for an expense that isn't listed"
+      :not_closed(gift, expense) => "{payment(gift, expense)} is for an expense that isn't closed"
+      :booked_twice(gift, expense) => "{payment(gift, expense)} is booked twice"
+      :outside_purpose(gift, expense) => "{payment(gift, expense)} is outside the gift's purpose"
+      :outside_dates(gift, expense) => "{payment(gift, expense)} is outside the gift's dates"
+      :above_share(gift, expense) => "{payment(gift, expense)} is above the gift's share"
+      :more_than_gift(id) => "the payments from \"{id}\" add up to more than the gift"
+      :more_than_expense(id) => "the payments toward \"{id}\" add up to more than the expense"
+    }
+  }
+}
+
+fn payment(gift: Str, expense: Str) -> Text { "the payment from \"{gift}\" toward \"{expense}\"" }

@@ -3,7 +3,7 @@
 import time { Date }
 import ./books { Books }
 import ./plan { GiftReport, Payment, Plan }
-import ./records { Cents, Expense, Gift, Purpose }
+import ./records { Booking, Cents, Expense, Gift, Purpose }
 
 pub const church: List<Purpose> = [
   Purpose { name: "building" },
@@ -22,6 +22,22 @@ pub fn gift(id: Str, purpose: Str, amount: Cents) -> Gift { Gift { id, purpose, 
 
 pub fn expense(id: Str, purpose: Str, amount: Cents, date: Date = day(3, 1)) -> Expense {
   Expense { id, purpose, date, amount }
+}
+
+pub fn booking(gift_id: Str, expense_id: Str, amount: Cents) -> Booking {
+  Booking { gift: gift_id, expense: expense_id, amount }
+}
+
+// Either gift can pay for the slates, but only the one that expires can pay for the pump.
+pub fn works_and_roof() -> List<Gift> {
+  [
+    Gift { ..gift("Works", "building", 1_000_00), last_day: day(6, 30) },
+    gift("Roof", "roof", 1_000_00),
+  ]
+}
+
+pub fn slates_and_pump() -> List<Expense> {
+  [expense("Slates", "roof", 1_000_00, day(1, 10)), expense("Pump", "boiler", 600_00, day(2, 12))]
 }
 
 // Writes out a plan whose totals add up. Each gift has a list of (expense, amount).

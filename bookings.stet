@@ -1,0 +1,60 @@
+// Checks the payments that are already in the books, and starts a plan from them.
+
+import time { Date }
+import ./books { Books }
+import ./eligibility { has_expired, has_started }
+import ./funding { Funding }
+import ./records { Booking, BookingProblem, Cents, Expense }
+
+pub fn is_closed(expense: Expense, closing_day: Date) -> Bool { expense.date <= closing_day }
+
+// Returns a plan in progress that has just the booked payments.
+pub fn enter(books: Books, closing_day: Date, booked: [Booking]) -> Funding fails BookingProblem {
+  gift_at = positions(books.gifts.map(gift => gift.id))
+  expense_at = positions(books.expenses.map(expense => expense.id))
+
+  var funding = Funding(books), seen = Set<(Size, Size)>()
+  for booking in booked {
+    g = gift_at.get(booking.gift) else fail :unknown_gift(booking.gift, booking.expense)
+    e = expense_at.get(booking.expense) else fail :unknown_expense(booking.gift, booking.expense)
+    if not is_closed(books.expenses[e], closing_day) {
+      fail :not_closed(booking.gift, booking.expense)
+    }
+
+    if seen.has((g, e)) { fail :booked_twice(booking.gift, booking.expense) }
+    seen.add((g, e))
+
+    if booking.amount > 0 {
+      check_payment(books, funding, g, e, booking.amount)
+      funding.pay(g, e, booking.amount)
+    }
+  }
+
+  funding
+}
+
+// Each payment is compared with what's left, so no sum can overflow.
+fn check_payment(books: Books, funding: Funding, g: Size, e: Size, amount: Cents)
+    fails BookingProblem {
+  gift = books.gifts[g]
+  expense = books.expenses[e]
+  if not books.tree.is_within(books.expense_purposes[e], books.gift_purposes[g]) {
+    fail :outside_purpose(gift.id, expense.id)
+  }
+
+  if not has_started(gift, expense) or has_expired(gift, expense) {
+    fail :outside_dates(gift.id, expense.id)
+  }
+
+  // This comes before the share, so that a gift which may pay the whole is never said to be above
+  // it.
+  if amount > funding.unfunded[e] { fail :more_than_expense(expense.id) }
+  if amount > funding.room(books, g, e) { fail :above_share(gift.id, expense.id) }
+  if amount > funding.unspent[g] { fail :more_than_gift(gift.id) }
+}
+
+fn positions(ids: [Text]) -> Map<Text, Size> {
+  var found = Map<Text, Size>()
+  for at, id in ids { found[id] = at }
+  found
+}
