@@ -48,6 +48,11 @@ pub fn Books.new(purposes: [Purpose], gifts: [Gift], expenses: [Expense]) -> Boo
   Books { tree, gifts, expenses, gift_purposes, expense_purposes }
 }
 
+// The same books, with gifts and expenses that differ only in their amounts.
+pub fn Books.with_amounts(self, gifts: [Gift], expenses: [Expense]) -> Books {
+  Books { ..self, gifts, expenses }
+}
+
 fn check_gifts(gifts: [Gift]) fails Problem {
   claim if succeeds { input_rules.are_sound_gifts(gifts) }
   claim if fails problem { input_rules.gifts_have(gifts, problem) }

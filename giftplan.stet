@@ -1,9 +1,12 @@
 // Matches expenses to gifts that were given for particular purposes.
 
+import time { Date }
+import ./bookings
 import ./books { Books }
+import ./closing
 import ./input_rules
-import ./plan { Plan }
-import ./records { Expense, Gift, Problem, Purpose }
+import ./plan { Closing, Plan }
+import ./records { Booking, BookingProblem, Expense, Gift, Problem, Purpose }
 import ./rules
 import ./search
 
@@ -35,4 +38,20 @@ export fn allocate(purposes: [Purpose], gifts: [Gift], expenses: [Expense]) -> P
   (plan, certificate) = search.best_plan(books)
   if not certificate.shows_best(books, plan) { panic("the search made a plan that breaks a rule") }
   plan
+}
+
+// Plans a year whose expenses up to the closing day are already booked. Those are funded by just
+// their booked payments and general funds, and the others as `allocate` would from what's left.
+// Pass each gift at its full amount, and all of the year's expenses.
+export fn close_books(
+  purposes: [Purpose],
+  gifts: [Gift],
+  expenses: [Expense],
+  closing_day: Date,
+  booked: [Booking],
+) -> Closing fails Problem | BookingProblem {
+  books = Books(purposes, gifts, expenses)
+  entered = bookings.enter(books, closing_day, booked)
+  plan = closing.complete(books, closing_day, entered).to_plan(books)
+  Closing { gifts: closing.standings(books, closing_day, entered, plan), plan }
 }

@@ -27,3 +27,20 @@ pub data Payment {
   expense: Size,
   amount: Cents,
 }
+
+// A year whose first months are closed.
+pub data Closing {
+  // The whole year, with each closed expense funded as it was booked.
+  plan: Plan,
+  // One for each gift, in the order that the gifts were passed.
+  gifts: List<GiftClosing>,
+}
+
+// Where one gift stands on the closing day.
+pub data GiftClosing {
+  id: Text,
+  // The part of its report's `spent` that's for closed expenses.
+  spent_on_closed: Cents,
+  // All of its report's `unspent` if its last day is on or before the closing day, or else zero.
+  lapsed: Cents,
+}
