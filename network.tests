@@ -1,0 +1,65 @@
+import random
+
+// What the links from one node to another carry, if there are none the other way.
+fn Network.carried(self, from: Size, to: Size) -> Int {
+  @arcs[to].sum(arc => if arc.to == from { Int(arc.room) } else { 0 })
+}
+
+test "a longer path is filled first if it's cheaper" {
+  var network = Network([5, 0, 0, -5])
+  network.link(0, 3, 0, 9, 1)
+  for node in 0..3 { network.link(node, node + 1, 0, 3, 0) }
+  network.balance()
+  expect network.carried(0, 1) == 3 and network.carried(0, 3) == 2
+}
+
+test "what a link carries can be taken back" {
+  var network = Network([-4, 4])
+  network.link(0, 1, 3, 0, -1)
+  network.link(0, 1, 2, 0, 0)
+  network.balance()
+  expect network.arcs[1].map(arc => Int(arc.room)) == [1, 0]
+}
+
+test "an earlier path is undone when another surplus needs its place" {
+  var network = Network([1, 1, -1, -1])
+  network.link(0, 2, 0, 1, 0)
+  network.link(0, 3, 0, 1, 1)
+  network.link(1, 2, 0, 1, 1)
+  network.balance()
+  expect network.carried(0, 2) == 0 and network.carried(0, 3) == 1 and network.carried(1, 2) == 1
+}
+
+test "the largest amount is sent whole" {
+  most = Int.max_value()
+  var network = Network([most, -most])
+  network.link(0, 1, 0, most, 1)
+  network.balance()
+  expect network.carried(0, 1) == most
+}
+
+test "every surplus arrives, and the prices show that no way was cheaper" (seed: u64) {
+  var rng = random.new(seed)
+  count = 2 + rng.below(20)
+
+  // The surpluses come from a drawn flow, so that there's a way to send them.
+  var surplus = List.filled(count, 0), links = List<(Size, Size, Cents, Cost)>()
+  for _ in 0..rng.below(80) {
+    from = rng.below(count)
+    to = (from + 1 + rng.below(count - 1)) % count
+    room = rng.below(10)
+    sent = rng.below(room + 1)
+    surplus[from] += sent
+    surplus[to] -= sent
+    links.push((from, to, room, i8(rng.below(2))))
+  }
+
+  var before = Network(surplus)
+  for (from, to, room, cost) in links { before.link(from, to, 0, room, cost) }
+  var after = copy before
+  after.balance()
+  for node, arcs in after.arcs {
+    expect before.arcs[node].sum(arc => arc.room) - arcs.sum(arc => arc.room) == surplus[node]
+    expect arcs.all(arc => arc.room == 0 or after.prices[arc.to] - after.prices[node] <= arc.cost)
+  }
+}
