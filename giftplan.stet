@@ -4,6 +4,7 @@ import time { Date }
 import ./bookings
 import ./books { Books }
 import ./closing
+import ./corrections
 import ./input_rules
 import ./plan { Closing, Plan }
 import ./records { Booking, BookingProblem, Expense, Gift, Problem, Purpose }
@@ -42,6 +43,7 @@ export fn allocate(purposes: [Purpose], gifts: [Gift], expenses: [Expense]) -> P
 
 // Plans a year whose expenses up to the closing day are already booked. Those are funded by just
 // their booked payments and general funds, and the others as `allocate` would from what's left.
+// It also offers the smallest corrections that would make the year as good as a fresh plan.
 // Pass each gift at its full amount, and all of the year's expenses.
 export fn close_books(
   purposes: [Purpose],
@@ -52,6 +54,13 @@ export fn close_books(
 ) -> Closing fails Problem | BookingProblem {
   books = Books(purposes, gifts, expenses)
   entered = bookings.enter(books, closing_day, booked)
-  plan = closing.complete(books, closing_day, entered).to_plan(books)
-  Closing { gifts: closing.standings(books, closing_day, entered, plan), plan }
+  current = closing.complete(books, closing_day, entered)
+  plan = current.to_plan(books)
+  advice = corrections.smallest(books, closing_day, current)
+  Closing {
+    gifts: closing.standings(books, closing_day, entered, plan),
+    corrections: advice.corrections,
+    freed: plan.general_total - advice.general_total,
+    plan,
+  }
 }

@@ -34,6 +34,11 @@ pub data Closing {
   plan: Plan,
   // One for each gift, in the order that the gifts were passed.
   gifts: List<GiftClosing>,
+  // The smallest changes to the booked payments that would make the year as good as a fresh plan,
+  // in the order of the expenses and then of the gifts. They're advice, and aren't in `plan`.
+  corrections: List<Correction>,
+  // How much less general money the year would use with all of the corrections booked.
+  freed: Cents,
 }
 
 // Where one gift stands on the closing day.
@@ -43,4 +48,12 @@ pub data GiftClosing {
   spent_on_closed: Cents,
   // All of its report's `unspent` if its last day is on or before the closing day, or else zero.
   lapsed: Cents,
+}
+
+// A change to what the gift with one id pays toward the closed expense with another.
+pub data Correction {
+  gift: Text,
+  expense: Text,
+  // The cents to add to that payment, or if it's negative, to take off.
+  change: Int,
 }
