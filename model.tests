@@ -6,9 +6,9 @@ import ./plan { Plan }
 import ./records { Expense, Gift, Purpose, Share }
 import ./samples { day }
 
-data Year { purposes: List<Purpose>, gifts: List<Gift>, expenses: List<Expense> }
+pub data Year { purposes: List<Purpose>, gifts: List<Gift>, expenses: List<Expense> }
 
-fn Year.plan(self) -> Plan { allocate(@purposes, @gifts, @expenses) }
+pub fn Year.plan(self) -> Plan { allocate(@purposes, @gifts, @expenses) }
 
 // Anything from one chain to a flat list. A purpose's name is its path from the top, with a letter
 // for each level, so the models need no tree.
@@ -31,7 +31,7 @@ fn random_purposes(edit rng: random.Rng, count: Size) -> List<Purpose> {
   purposes
 }
 
-fn random_year(edit rng: random.Rng, gift_count: Size, expense_count: Size, most: Int) -> Year {
+pub fn random_year(edit rng: random.Rng, gift_count: Size, expense_count: Size, most: Int) -> Year {
   count = 1 + rng.below(min(2 * gift_count, 26))
   purposes = random_purposes(edit rng, count)
   var year = Year { purposes, gifts: [], expenses: [] }
@@ -63,7 +63,7 @@ fn random_year(edit rng: random.Rng, gift_count: Size, expense_count: Size, most
 }
 
 // The most that a donor's conditions let the gift pay toward the expense.
-fn limit(gift: Gift, expense: Expense) -> Int {
+pub fn limit(gift: Gift, expense: Expense) -> Int {
   if not expense.purpose.starts_with(gift.purpose) { return 0 }
   if not (gift.first_day else expense.date) <= expense.date { return 0 }
   if not expense.date <= (gift.last_day else expense.date) { return 0 }
@@ -76,7 +76,7 @@ fn favored_first(gifts: [Gift]) -> List<Gift> {
 
 // Checks that the plan keeps every condition and adds up, and returns what each gift spends, with
 // the most favored first.
-fn checked_spending(year: Year, plan: Plan) -> List<Int> {
+pub fn checked_spending(year: Year, plan: Plan) -> List<Int> {
   var funded = copy plan.general
   expect plan.gifts.map(report => report.id) == year.gifts.map(gift => gift.id)
   for at, report in plan.gifts {
