@@ -18,7 +18,7 @@ pub data Advice {
 // `current` is any plan whose closed expenses are funded as they were booked.
 pub fn smallest(books: Books, closing_day: Date, current: Funding) -> Advice {
   (fresh, certificate) = search.best_plan(books)
-  better = nearest.find(books, closing_day, current, fresh)
+  better = nearest.find(books, closing_day, current, fresh, certificate)
 
   // A certificate that fits one of the best plans fits them all.
   corrected = better.to_plan(books)

@@ -5,10 +5,14 @@
 // one node for all that's funded. The flow starts as the current plan, with each deadline's surplus
 // being what it has yet to spend. Moving a cent costs 1 if it changes a booked payment, and
 // otherwise nothing.
+//
+// The fresh plan's certificate fits every plan that's as good. So they all agree on what a gift
+// pays toward an expense that became stuck at another deadline, and only the rest is searched.
 
 import time { Date }
 import ./bookings { is_closed }
 import ./books { Books }
+import ./certificate { Certificate, never_stuck }
 import ./eligibility { Eligibility }
 import ./funding { Funding }
 import ./network { Network }
@@ -16,17 +20,33 @@ import ./plan { Plan }
 import ./priority { deadline }
 import ./records { Gift }
 
-// The gifts' nodes come first, at their own positions, and then these in order.
-type Nodes { first_expense: Size, funded: Size, by_deadline: Map<Int, Size> }
+// The gifts' nodes come first, at their own positions, and then these in order. The expenses are
+// last so that a set of an expense's neighbors needs few bits.
+type Nodes { by_deadline: Map<Int, Size>, funded: Size, first_expense: Size }
 
-pub fn find(books: Books, closing_day: Date, current: Funding, fresh: Plan) -> Funding {
+pub fn find(
+  books: Books,
+  closing_day: Date,
+  current: Funding,
+  fresh: Plan,
+  stuck: Certificate,
+) -> Funding {
   nodes = Nodes(books)
-  var network = Network(surpluses(books, nodes, current, fresh))
+  tiers = stuck.gifts + nodes.by_deadline.keys() + [never_stuck] + stuck.expenses
+  var network = Network(surpluses(books, nodes, current, fresh), tiers)
   link_all(edit network, books, nodes, closing_day, current)
   network.balance()
 
-  // What a link carries is the room that there is to take it back.
   var funding = Funding(books)
+  for g, report in fresh.gifts {
+    for payment in report.payments {
+      if stuck.gifts[g] != stuck.expenses[payment.expense] {
+        funding.pay(g, payment.expense, payment.amount)
+      }
+    }
+  }
+
+  // What a link carries is the room that there is to take it back.
   for e in 0..books.expenses.size {
     for arc in network.arcs[nodes.first_expense + e] {
       if arc.to != nodes.funded and arc.room > 0 { funding.pay(arc.to, e, arc.room) }
@@ -37,15 +57,15 @@ pub fn find(books: Books, closing_day: Date, current: Funding, fresh: Plan) -> F
 }
 
 fn Nodes.new(books: Books) -> Nodes {
-  funded = books.gifts.size + books.expenses.size
   var by_deadline = Map<Int, Size>()
   for gift in books.gifts {
     if not by_deadline.has(deadline(gift)) {
-      by_deadline[deadline(gift)] = funded + 1 + by_deadline.size
+      by_deadline[deadline(gift)] = books.gifts.size + by_deadline.size
     }
   }
 
-  Nodes { first_expense: books.gifts.size, funded, by_deadline }
+  funded = books.gifts.size + by_deadline.size
+  Nodes { by_deadline, funded, first_expense: funded + 1 }
 }
 
 fn Nodes.deadline_of(self, gift: Gift) -> Size {
@@ -54,7 +74,7 @@ fn Nodes.deadline_of(self, gift: Gift) -> Size {
 
 // Neither plan spends more than the expenses' total, so these sums fit.
 fn surpluses(books: Books, nodes: Nodes, current: Funding, fresh: Plan) -> List<Int> {
-  var surplus = List.filled(nodes.funded + 1 + nodes.by_deadline.size, 0)
+  var surplus = List.filled(nodes.first_expense + books.expenses.size, 0)
   for g, gift in books.gifts {
     more = current.unspent[g] - fresh.gifts[g].unspent
     surplus[nodes.deadline_of(gift)] += more
@@ -71,20 +91,23 @@ fn link_all(
   closing_day: Date,
   current: Funding,
 ) {
-  for e, expense in books.expenses {
-    unfunded = current.unfunded[e]
-    network.link(nodes.first_expense + e, nodes.funded, expense.amount - unfunded, unfunded, 0)
-  }
-
   eligibility = Eligibility(books)
+  var eligible_gifts = List.filled(books.expenses.size, List<u32>())
   for g, gift in books.gifts {
     unspent = current.unspent[g]
     network.link(nodes.deadline_of(gift), g, gift.amount - unspent, unspent, 0)
-    for e in eligibility.expenses(g) {
-      node = nodes.first_expense + e
+    for e in eligibility.expenses(g) { eligible_gifts[e].push(u32(g)) }
+  }
+
+  // Payments are kept by expense, so it's much faster to go through them in that order.
+  for e, expense in books.expenses {
+    node = nodes.first_expense + e
+    unfunded = current.unfunded[e]
+    network.link(node, nodes.funded, expense.amount - unfunded, unfunded, 0)
+    for g in eligible_gifts[e] {
       paid = current.paid(g, e)
       room = current.room(books, g, e)
-      if is_closed(books.expenses[e], closing_day) {
+      if is_closed(expense, closing_day) {
         // A cent costs 1 whether it's taken back from the first link or added to the second.
         network.link(g, node, paid, 0, -1)
         network.link(g, node, 0, room, 1)

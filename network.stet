@@ -1,156 +1,185 @@
 // Moves money from the nodes that have too much to those that have too little, at the least cost.
 //
 // This is a minimum-cost flow by cheapest paths. Each node has a price, and no move raises the
-// price by more than it costs. So a path along which the price rises by just the cost is as cheap
-// as any. Each round sets the prices so that there are such paths, and then fills them.
+// price by more than it costs. A move that raises it by just its cost is fair, and a path of fair
+// moves is as cheap as any. Such paths are filled, the shortest first. When there are none left,
+// the price goes up wherever they couldn't reach, which makes more moves fair.
 //
 // std's min_cost_flow won't do here, since it has 32-bit capacities and can't carry on from a flow.
 
+import bitset { BitSet }
 import ./records { Cents }
 
 // What it costs to move one cent.
 pub type Cost = i8 where -1 <= it <= 1
 
 // One direction of a link. There's one for each pair of a gift and an expense, so it's kept small.
-pub data Arc {
-  room: Cents,
-  to: u32,
-  // Where the opposite arc is, among those from `to`.
-  back: u32,
-  cost: Cost,
-}
+pub data Arc { room: Cents, to: u32, cost: Cost }
 
 pub type Network {
   // The arcs from each node.
   pub readonly arcs: List<List<Arc>>,
   pub readonly prices: List<Int>,
+  tiers: List<Int>,
   // What each node has yet to send. It's negative for one that has yet to receive.
   surplus: List<Int>,
+  // Where each node has room to move to, for each cost from -1 up, and which of those moves are
+  // fair. A hard year goes through these thousands of times, which the arcs are too slow for.
+  moves: List<[BitSet; 3]>,
+  fair: List<BitSet>,
 }
 
-// How far a node is from any that has a surplus: the cost beyond the rise in price, and then the
-// number of moves.
-type Distance = (Int, Int)
-
-const unreached: Distance = (Int.max_value(), 0)
-
-// The surpluses have to add up to zero.
-pub fn Network.new(take surplus: List<Int>) -> Network {
+// The surpluses have to add up to zero. `tiers` is what the caller knows of the answer already: a
+// link up to a higher tier ends full, and one down to a lower tier ends empty.
+pub fn Network.new(take surplus: List<Int>, take tiers: List<Int>) -> Network {
   Network {
     arcs: List.filled(surplus.size, List<Arc>()),
     prices: List.filled(surplus.size, 0),
+    moves: List.filled(surplus.size, [BitSet.new(), BitSet.new(), BitSet.new()]),
+    fair: List.filled(surplus.size, BitSet.new()),
+    tiers,
     surplus,
   }
 }
 
 // Adds a link that carries some money already, and has room for more. Taking a cent back refunds
-// its cost.
+// its cost. Two moves from one node to another have to differ in cost.
 pub fn Network.link(edit self, from: Size, to: Size, carried: Cents, room: Cents, cost: Cost) {
   // With every price at zero, no move may be a saving.
   require from != to, room == 0 or cost >= 0, carried == 0 or cost <= 0
 
-  if carried == 0 and room == 0 { return }
-  forward = Arc { room, to: u32(to), back: u32(@arcs[to].size), cost }
-  backward = Arc { room: carried, to: u32(from), back: u32(@arcs[from].size), cost: -cost }
-  @arcs[from].push(forward)
-  @arcs[to].push(backward)
+  if @tiers[from] != @tiers[to] {
+    // It's filled or emptied at once, and isn't kept.
+    sent = if @tiers[from] < @tiers[to] { room } else { -carried }
+    @surplus[from] -= sent
+    @surplus[to] += sent
+  } else if carried > 0 or room > 0 {
+    @add_arc(from, Arc { room, to: u32(to), cost })
+    @add_arc(to, Arc { room: carried, to: u32(from), cost: -cost })
+  }
+}
+
+fn Network.add_arc(edit self, from: Size, arc: Arc) {
+  @arcs[from].push(arc)
+  if arc.room > 0 { @moves[from][arc.cost + 1].add(arc.to) }
 }
 
 // Sends every surplus to where it's lacking. There has to be a way to.
 pub fn Network.balance(edit self) {
-  while @surplus.any(cents => cents > 0) {
-    distances = @measure()
-    farthest = distances.filter(distance => distance != unreached).max() else never
-    for node, distance in distances { @prices[node] += min(distance.0, farthest.0) }
+  for edit arcs in @arcs { arcs.sort_by(arc => (arc.to, arc.cost)) }
 
-    moves = distances.map(distance => distance.1)
-    var tried = List<Size>.filled(@arcs.size, 0), has_sent = false
-    for node in 0..@arcs.size {
-      if @drain(node, moves, edit tried) { has_sent = true }
+  // What's lacking is at the highest price, and no path costs as much as there are nodes.
+  for highest in 0..=@arcs.size {
+    @find_fair_moves(highest)
+    while @fill_shortest_paths() {}
+    if @surplus.all(cents => cents == 0) { return }
+
+    for edit price in @prices { price += 1 }
+    for layer in @layers() {
+      for node in layer.iter() { @prices[node] -= 1 }
     }
+  }
 
-    if not has_sent { panic("a surplus has nowhere to go") }
+  panic("a surplus has nowhere to go")
+}
+
+fn Network.find_fair_moves(edit self, highest: Size) {
+  var at_price = List.filled(highest + 1, BitSet.new())
+  for node, price in @prices { at_price[price].add(node) }
+
+  for node, price in @prices {
+    @fair[node].clear()
+    for next in max(price - 1, 0)..=min(price + 1, highest) {
+      var fair = copy @moves[node][next - price + 1]
+      fair.retain_all(at_price[next])
+      @fair[node].add_all(fair)
+    }
   }
 }
 
-// Finds each node's distance, by Dijkstra's algorithm.
-fn Network.measure(self) -> List<Distance> {
-  var distances = List.filled(@arcs.size, unreached), queue = Heap<(Distance, Size)>()
-  for node, cents in @surplus {
-    if cents > 0 {
-      distances[node] = (0, 0)
-      queue.push(((0, 0), node), (a, b) => a < b)
-    }
-  }
-
-  while queue.pop((a, b) => a < b) is some((distance, node)) {
-    if distance != distances[node] { continue }
-    for arc in @arcs[node] {
-      if arc.room == 0 { continue }
-      further = (distance.0 + @slack(node, arc), distance.1 + 1)
-      if further < distances[arc.to] {
-        distances[arc.to] = further
-        queue.push((further, Size(arc.to)), (a, b) => a < b)
+// Fills the fair paths that go one layer further with each move. Returns whether there were any.
+fn Network.fill_shortest_paths(edit self) -> Bool {
+  var layers = @layers(), has_sent = false
+  for source in layers[0].list() {
+    var path: List<Size> = [source]
+    while @surplus[source] > 0 and path.size > 0 {
+      node = path[path.size - 1]
+      if @surplus[node] < 0 {
+        @send_along(path)
+        has_sent = true
+        path.truncate(1)
+      } else if first_shared(@fair[node], layers[path.size]) is some(next) {
+        path.push(next)
+      } else {
+        _ = path.pop()
+        layers[path.size].remove(node)
       }
-    }
-  }
-
-  distances
-}
-
-// How much more a move costs than the price rises. It's never negative for an arc that has room.
-fn Network.slack(self, from: Size, arc: Arc) -> Int { @prices[from] + arc.cost - @prices[arc.to] }
-
-// Sends as much of a node's surplus as the cheapest paths have room for. `tried` counts each node's
-// arcs that are ruled out for this round. Returns whether anything was sent.
-fn Network.drain(edit self, source: Size, moves: [Int], edit tried: List<Size>) -> Bool {
-  var path: List<Size> = [source], has_sent = false
-  while @surplus[source] > 0 and path.last() is some(last) {
-    node = copy last
-    if @surplus[node] < 0 {
-      @send_along(path, tried)
-      has_sent = true
-      path.truncate(1)
-    } else if @next_move(node, moves, edit tried) is some(next) {
-      path.push(next)
-    } else {
-      _ = path.pop()
-      if path.last() is some(before) { tried[before] += 1 }
     }
   }
 
   has_sent
 }
 
-// Finds a cheapest move that leads away from the surpluses, so that a path never meets itself.
-fn Network.next_move(self, node: Size, moves: [Int], edit tried: List<Size>) -> Size? {
-  arcs = @arcs[node]
-  for at in tried[node]..arcs.size {
-    arc = arcs[at]
-    if arc.room > 0
-        and @slack(node, arc) == 0
-        and (moves[arc.to] > moves[node] or @surplus[arc.to] < 0) {
-      tried[node] = at
-      return Size(arc.to)
-    }
+// Sorts the nodes by how many fair moves they are from a surplus. The last layer is empty.
+fn Network.layers(self) -> List<BitSet> {
+  var layer = BitSet.new()
+  for node, cents in @surplus {
+    if cents > 0 { layer.add(node) }
   }
 
-  tried[node] = arcs.size
+  var layers = List<BitSet>(), seen = BitSet.new()
+  while not layer.is_empty() {
+    var next = BitSet.new()
+    for node in layer.iter() { next.add_all(@fair[node]) }
+    seen.add_all(layer)
+    next.remove_all(seen)
+    layers.push(replace(edit layer, next))
+  }
+
+  layers + [layer]
+}
+
+fn first_shared(ours: BitSet, theirs: BitSet) -> Size? {
+  (our_words, their_words) = (ours.key(), theirs.key())
+  for at in 0..min(our_words.size, their_words.size) {
+    both = our_words[at] & their_words[at]
+    if both != 0 { return 64 * at + both.trailing_zeros() }
+  }
+
   none
 }
 
-// Sends all that the path has room for. It leaves each node by the first arc that isn't ruled out.
-fn Network.send_along(edit self, path: [Size], tried: [Size]) {
+// Sends all that a path of fair moves has room for.
+fn Network.send_along(edit self, path: [Size]) {
   end = path.size - 1
+  arcs = List.filled_by(end, at => @fair_arc(path[at], path[at + 1]))
   var amount = min(@surplus[path[0]], -@surplus[path[end]])
-  for node in path[..end] { amount = min(amount, @arcs[node][tried[node]].room) }
+  for at, arc in arcs { amount = min(amount, @arcs[path[at]][arc].room) }
 
-  for node in path[..end] {
-    arc = @arcs[node][tried[node]]
-    @arcs[node][tried[node]].room -= amount
-    @arcs[arc.to][arc.back].room += amount
+  for at, arc in arcs {
+    @add_room(path[at], arc, -amount)
+    @add_room(path[at + 1], @fair_arc(path[at + 1], path[at]), amount)
   }
 
   @surplus[path[0]] -= amount
   @surplus[path[end]] += amount
+}
+
+// Changes the room for a fair move.
+fn Network.add_room(edit self, from: Size, at: Size, change: Int) {
+  edit arc = @arcs[from][at]
+  arc.room += change
+  if arc.room > 0 {
+    @moves[from][arc.cost + 1].add(arc.to)
+    @fair[from].add(arc.to)
+  } else {
+    @moves[from][arc.cost + 1].remove(arc.to)
+    @fair[from].remove(arc.to)
+  }
+}
+
+// Returns where a fair move is among its node's arcs, which `balance` has sorted.
+fn Network.fair_arc(self, from: Size, to: Size) -> Size {
+  wanted = (Int(to), @prices[to] - @prices[from])
+  @arcs[from].partition_point(arc => (Int(arc.to), Int(arc.cost)) < wanted)
 }

@@ -1,49 +1,19 @@
 //! Runs years that are far larger than a church's, in shapes that make the search work hard. Each
 //! has to be planned within a time limit. The test prints its times, with `--nocapture`.
+mod years;
+
 use std::time::{Duration, Instant};
-use stet_giftplan::{allocate, Expense, Gift, Plan, Purpose, Share, TimeDate};
+use stet_giftplan::{allocate, Expense, Gift, Plan, Share};
+use years::{day, expense, gift, mixed, purposes, Dice, DAYS};
 
 const GIFTS: i64 = 2_000;
 const EXPENSES: i64 = 50_000;
 
-/// Purposes are numbered, with 0 at the top and four parts to each.
-const PURPOSES: i64 = 85;
-
-/// The test's year has 12 months of 28 days.
-const DAYS: i64 = 336;
-
 /// A plan should take seconds, and not minutes. This leaves room for a slow or busy machine.
 const TIME_LIMIT: Duration = Duration::from_secs(30);
 
-fn day(number: i64) -> TimeDate {
-    TimeDate { year: 2026, month: 1 + number / 28, day: 1 + number % 28 }
-}
-
-fn gift(id: i64, purpose: i64, amount: i64) -> Gift {
-    Gift::with_defaults(id.to_string(), purpose.to_string(), amount)
-}
-
-fn expense(id: i64, purpose: i64, on: i64, amount: i64) -> Expense {
-    Expense { id: id.to_string(), purpose: purpose.to_string(), date: day(on), amount }
-}
-
-struct Dice(u64);
-
-impl Dice {
-    fn below(&mut self, limit: i64) -> i64 {
-        self.0 = self.0.wrapping_mul(6364136223846793005).wrapping_add(1442695040888963407);
-        (self.0 >> 33) as i64 % limit
-    }
-}
-
 fn timed_plan(name: &str, gifts: &[Gift], expenses: &[Expense]) -> Plan {
-    let purposes: Vec<_> = (0..PURPOSES)
-        .map(|n| Purpose {
-            name: n.to_string(),
-            parent: (n > 0).then(|| ((n - 1) / 4).to_string()),
-        })
-        .collect();
-
+    let purposes = purposes();
     let start = Instant::now();
     let plan = allocate(&purposes, gifts, expenses).unwrap();
     let time = start.elapsed();
@@ -58,25 +28,8 @@ fn timed_plan(name: &str, gifts: &[Gift], expenses: &[Expense]) -> Plan {
     plan
 }
 
-/// The gifts add up to about as much as the expenses, which is when most has to be rearranged.
 fn mixed_year(name: &str, gift_count: i64, expense_count: i64, longest: i64) {
-    let mut dice = Dice(1);
-    let gifts: Vec<_> = (0..gift_count)
-        .map(|id| {
-            let first = dice.below(DAYS);
-            let last = first + dice.below(longest);
-            let among = [1, 5, 21, PURPOSES][dice.below(4) as usize];
-            Gift {
-                first_day: Some(day(first)),
-                last_day: (last < DAYS).then(|| day(last)),
-                share: Share { numerator: 1, denominator: 1 + dice.below(3) },
-                ..gift(id, dice.below(among), dice.below(100_000 * expense_count / gift_count))
-            }
-        })
-        .collect();
-    let expenses: Vec<_> = (0..expense_count)
-        .map(|id| expense(id, dice.below(PURPOSES), dice.below(DAYS), dice.below(100_000)))
-        .collect();
+    let (gifts, expenses) = mixed(gift_count, expense_count, longest);
     timed_plan(name, &gifts, &expenses);
 }
 
