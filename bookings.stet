@@ -1,20 +1,59 @@
 // Checks the payments that are already in the books, and starts a plan from them.
 
 import time { Date }
+import ./audit
+import ./booking_rules { booked_for, booked_from, booked_toward }
 import ./books { Books }
 import ./eligibility { has_expired, has_started }
 import ./funding { Funding }
+import ./input_rules
 import ./records { Booking, BookingProblem, Cents, Expense }
+import ./rules
+
+part proofs/bookings
 
 pub fn is_closed(expense: Expense, closing_day: Date) -> Bool { expense.date <= closing_day }
 
 // Returns a plan in progress that has just the booked payments.
 pub fn enter(books: Books, closing_day: Date, booked: [Booking]) -> Funding fails BookingProblem {
+  proved require input_rules.are_sound_gifts(books.gifts),
+    input_rules.are_sound_expenses(books.expenses)
+  claim succeeds == booking_rules.can_be_booked(
+    books.tree.purposes, books.gifts, books.expenses, closing_day, booked,
+  )
+  claim if fails problem {
+    booking_rules.bookings_have(
+      books.tree.purposes, books.gifts, books.expenses, closing_day, booked, problem,
+    )
+  }
+
+  claim if succeeds {
+    has_just(books, result, booked) and is_lawful(books, closing_day, result)
+  }
+
+  claim never panics
+  claim terminates
+
   gift_at = positions(books.gifts.map(gift => gift.id))
   expense_at = positions(books.expenses.map(expense => expense.id))
 
   var funding = Funding(books), seen = Set<(Size, Size)>()
-  for booking in booked {
+  for at, booking in booked {
+    invariant has_just(books, funding, booked[..at])
+    invariant is_lawful(books, closing_day, funding)
+    invariant every i in 0..at {
+      booking_rules.is_sound(
+        books.tree.purposes,
+        books.gifts,
+        books.expenses,
+        closing_day,
+        booked[i],
+      )
+    }
+
+    invariant booking_rules.has_no_pair_twice(booked[..at])
+    invariant are_seen(books, booked[..at], seen)
+
     g = gift_at.get(booking.gift) else fail :unknown_gift(booking.gift, booking.expense)
     e = expense_at.get(booking.expense) else fail :unknown_expense(booking.gift, booking.expense)
     if not is_closed(books.expenses[e], closing_day) {
@@ -49,11 +88,15 @@ fn check_payment(books: Books, funding: Funding, g: Size, e: Size, amount: Cents
   // This comes before the share, so that a gift which may pay the whole is never said to be above
   // it.
   if amount > funding.unfunded[e] { fail :more_than_expense(expense.id) }
-  if amount > funding.room(books, g, e) { fail :above_share(gift.id, expense.id) }
+  if not audit.is_allowed(books, g, e, amount) { fail :above_share(gift.id, expense.id) }
   if amount > funding.unspent[g] { fail :more_than_gift(gift.id) }
 }
 
 fn positions(ids: [Text]) -> Map<Text, Size> {
+  claim every id, at in result { at < ids.size and ids[at] == id }
+  claim every at in 0..ids.size { result.has(ids[at]) }
+  claim never panics
+
   var found = Map<Text, Size>()
   for at, id in ids { found[id] = at }
   found

@@ -1,6 +1,7 @@
 // Matches expenses to gifts that were given for particular purposes.
 
 import time { Date }
+import ./booking_rules
 import ./bookings
 import ./books { Books }
 import ./closing
@@ -52,6 +53,15 @@ export fn close_books(
   closing_day: Date,
   booked: [Booking],
 ) -> Closing fails Problem | BookingProblem {
+  // Records and payments are accepted just when they're sound, and a refusal names a real fault.
+  claim succeeds
+    == (input_rules.fit_together(purposes, gifts, expenses)
+      and booking_rules.can_be_booked(purposes, gifts, expenses, closing_day, booked))
+  claim if fails Problem(problem) { input_rules.records_have(purposes, gifts, expenses, problem) }
+  claim if fails BookingProblem(problem) {
+    booking_rules.bookings_have(purposes, gifts, expenses, closing_day, booked, problem)
+  }
+
   books = Books(purposes, gifts, expenses)
   entered = bookings.enter(books, closing_day, booked)
   current = closing.complete(books, closing_day, entered)
