@@ -48,8 +48,21 @@ pub fn Books.new(purposes: [Purpose], gifts: [Gift], expenses: [Expense]) -> Boo
   Books { tree, gifts, expenses, gift_purposes, expense_purposes }
 }
 
-// The same books, with gifts and expenses that differ only in their amounts.
+// The same books, with gifts and expenses that differ only in their amounts. No expense may grow.
 pub fn Books.with_amounts(self, gifts: [Gift], expenses: [Expense]) -> Books {
+  proved require gifts.size == @gifts.size, expenses.size == @expenses.size
+  proved require every g in 0..gifts.size {
+    gifts[g] == Gift { ..@gifts[g], amount: gifts[g].amount }
+  }
+
+  proved require every e in 0..expenses.size {
+    expenses[e].purpose == @expenses[e].purpose and expenses[e].amount <= @expenses[e].amount
+  }
+
+  claim result.tree.purposes == @tree.purposes, result.gifts == gifts, result.expenses == expenses
+  claim never panics
+
+  prove expenses.sum(expense => expense.amount) <= @expenses.sum(expense => expense.amount)
   Books { ..self, gifts, expenses }
 }
 

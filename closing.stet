@@ -1,15 +1,32 @@
 // Plans the rest of a year around the payments that are booked.
 
 import time { Date }
-import ./bookings { is_closed }
+import ./bookings { is_closed, is_lawful }
 import ./books { Books }
-import ./funding { Funding }
-import ./plan { GiftClosing, Plan }
-import ./records { Expense, Gift }
+import ./certificate { books_balance, deadlines_are_dates, spent_when_due, sum_by_expense }
+import ./closing_rules { does_as_well }
+import ./funding { Funding, adds_up_by_expense, adds_up_by_gift, reports_agree }
+import ./nearest { is_within_shares }
+import ./plan { GiftClosing, GiftReport, Payment, Plan }
+import ./records { Cents, Expense, Gift }
+import ./rules
 import ./search
 
+part proofs/closing
+
 // Adds the best plan for the open expenses to what's booked.
-pub fn complete(books: Books, closing_day: Date, booked: Funding) -> Funding {
+pub fn complete(books: Books, closing_day: Date, booked: Funding) -> (Funding, Plan) {
+  proved require booked.is_for(books), is_lawful(books, closing_day, booked)
+  claim result.0.is_written_as(books, result.1), is_within_shares(books, result.0)
+  claim is_around(books, closing_day, booked, result.1)
+  claim every report in result.1.gifts { rules.is_tidy(report) }
+  claim every rival: Plan {
+    if is_around(books, closing_day, booked, rival) { does_as_well(books.gifts, result.1, rival) }
+  }
+
+  claim never panics
+  claim terminates
+
   gifts =
     List.filled_by(books.gifts.size, g => Gift { ..books.gifts[g], amount: booked.unspent[g] })
 
@@ -22,12 +39,39 @@ pub fn complete(books: Books, closing_day: Date, booked: Funding) -> Funding {
   (rest, certificate) = search.best_plan(left)
   if not certificate.shows_best(left, rest) { panic("the search made a plan that breaks a rule") }
 
+  prove is_left(books, closing_day, booked, left)
   var funding = copy booked
   for g, report in rest.gifts {
-    for payment in report.payments { funding.pay(g, payment.expense, payment.amount) }
+    invariant has_added(books, booked, funding, rest.gifts[..g])
+
+    proof fits_beside(books, closing_day, booked, left, rest, g)
+    add_report(edit funding, g, report)
   }
 
-  funding
+  plan = funding.to_plan(books)
+  proof whole_is_valid(books, closing_day, booked, left, rest, funding, plan)
+  prove every rival: Plan {
+    if is_around(books, closing_day, booked, rival) { does_as_well(books.gifts, plan, rival) }
+  } by {
+    beats_rival(books, closing_day, booked, left, rest, plan, rival)
+  }
+
+  (funding, plan)
+}
+
+fn add_report(edit funding: Funding, g: Size, report: GiftReport) {
+  proved require g < funding.given.size, rules.is_tidy(report)
+  proved require every payment in report.payments { payment.expense < funding.costs.size }
+  proved require report.payments.sum(payment => payment.amount) <= funding.unspent[g]
+  proved require every e in 0..funding.costs.size { rules.paid(report, e) <= funding.unfunded[e] }
+  claim has_paid(old funding, funding, g, report.payments)
+  claim never panics
+
+  for at, payment in report.payments {
+    invariant has_paid(old funding, funding, g, report.payments[..at])
+
+    funding.pay(g, payment.expense, payment.amount)
+  }
 }
 
 pub fn standings(

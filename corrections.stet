@@ -17,6 +17,8 @@ pub data Advice {
 
 // `current` is any plan whose closed expenses are funded as they were booked.
 pub fn smallest(books: Books, closing_day: Date, current: Funding) -> Advice {
+  proved require nearest.is_within_shares(books, current)
+
   (fresh, certificate) = search.best_plan(books)
   better = nearest.find(books, closing_day, current, fresh, certificate)
 
@@ -38,6 +40,8 @@ fn differences(
   current: Funding,
   better: Funding,
 ) -> List<Correction> {
+  proved require current.is_for(books), better.is_for(books)
+
   var corrections = List<Correction>()
   for e, expense in books.expenses {
     if not is_closed(expense, closing_day) { continue }

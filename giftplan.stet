@@ -5,6 +5,7 @@ import ./booking_rules
 import ./bookings
 import ./books { Books }
 import ./closing
+import ./closing_rules
 import ./corrections
 import ./input_rules
 import ./plan { Closing, Plan }
@@ -62,10 +63,33 @@ export fn close_books(
     booking_rules.bookings_have(purposes, gifts, expenses, closing_day, booked, problem)
   }
 
+  // Every donor's conditions hold over the whole year, and closed expenses are funded as booked.
+  claim if succeeds {
+    rules.is_valid(purposes, gifts, expenses, result.plan)
+      and closing_rules.keeps_booked(gifts, expenses, closing_day, booked, result.plan)
+      and every report in result.plan.gifts { rules.is_tidy(report) }
+  }
+
+  // No such plan uses less general money, or spends more of the gifts that expire by any day.
+  claim if succeeds {
+    closing_rules.is_best_as_booked(purposes, gifts, expenses, closing_day, booked, result.plan)
+  }
+
+  claim if succeeds {
+    result.gifts.size == gifts.size and every g in 0..gifts.size {
+      closing_rules.is_standing(
+        gifts[g],
+        closing_day,
+        booked,
+        result.plan.gifts[g],
+        result.gifts[g],
+      )
+    }
+  }
+
   books = Books(purposes, gifts, expenses)
   entered = bookings.enter(books, closing_day, booked)
-  current = closing.complete(books, closing_day, entered)
-  plan = current.to_plan(books)
+  (current, plan) = closing.complete(books, closing_day, entered)
   advice = corrections.smallest(books, closing_day, current)
   Closing {
     gifts: closing.standings(books, closing_day, entered, plan),

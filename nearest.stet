@@ -13,16 +13,22 @@ import time { Date }
 import ./bookings { is_closed }
 import ./books { Books }
 import ./certificate { Certificate, never_stuck }
-import ./eligibility { Eligibility }
-import ./funding { Funding }
+import ./eligibility { Eligibility, lists_the_eligible }
+import ./funding { Funding, share_of }
 import ./network { Network }
 import ./plan { Plan }
 import ./priority { deadline }
-import ./records { Gift }
+import ./records { Cents, Gift }
 
 // The gifts' nodes come first, at their own positions, and then these in order. The expenses are
 // last so that a set of an expense's neighbors needs few bits.
 type Nodes { by_deadline: Map<Int, Size>, funded: Size, first_expense: Size }
+
+pub spec fn is_within_shares(books: Books, funding: Funding) -> Bool {
+  funding.is_for(books) and every g in 0..books.gifts.size {
+    every e in 0..books.expenses.size { funding.pays(g, e) <= share_of(books, g, e) }
+  }
+}
 
 pub fn find(
   books: Books,
@@ -31,6 +37,9 @@ pub fn find(
   fresh: Plan,
   stuck: Certificate,
 ) -> Funding {
+  proved require is_within_shares(books, current)
+  claim result.is_for(books)
+
   nodes = Nodes(books)
   tiers = stuck.gifts + nodes.by_deadline.keys() + [never_stuck] + stuck.expenses
   var network = Network(surpluses(books, nodes, current, fresh), tiers)
@@ -41,7 +50,7 @@ pub fn find(
   for g, report in fresh.gifts {
     for payment in report.payments {
       if stuck.gifts[g] != stuck.expenses[payment.expense] {
-        funding.pay(g, payment.expense, payment.amount)
+        pay(edit funding, g, payment.expense, payment.amount)
       }
     }
   }
@@ -49,11 +58,20 @@ pub fn find(
   // What a link carries is the room that there is to take it back.
   for e in 0..books.expenses.size {
     for arc in network.arcs[nodes.first_expense + e] {
-      if arc.to != nodes.funded and arc.room > 0 { funding.pay(arc.to, e, arc.room) }
+      if arc.to != nodes.funded and arc.room > 0 { pay(edit funding, arc.to, e, arc.room) }
     }
   }
 
   funding
+}
+
+// Nothing is proved of the network, so what Funding relies on is tested here.
+fn pay(edit funding: Funding, g: Size, e: Size, amount: Cents) {
+  require g < funding.unspent.size, e < funding.unfunded.size
+  require amount <= funding.unspent[g], amount <= funding.unfunded[e]
+  claim funding.given == old funding.given, funding.costs == old funding.costs
+
+  funding.pay(g, e, amount)
 }
 
 fn Nodes.new(books: Books) -> Nodes {
@@ -91,12 +109,25 @@ fn link_all(
   closing_day: Date,
   current: Funding,
 ) {
+  proved require is_within_shares(books, current)
+
   eligibility = Eligibility(books)
   var eligible_gifts = List.filled(books.expenses.size, List<u32>())
   for g, gift in books.gifts {
+    invariant every list in eligible_gifts {
+      every listed in list { listed < books.gifts.size }
+    }
+
     unspent = current.unspent[g]
     network.link(nodes.deadline_of(gift), g, gift.amount - unspent, unspent, 0)
-    for e in eligibility.expenses(g) { eligible_gifts[e].push(u32(g)) }
+    proof lists_the_eligible(eligibility, books, g)
+    for e in eligibility.expenses(g) {
+      invariant every list in eligible_gifts {
+        every listed in list { listed < books.gifts.size }
+      }
+
+      eligible_gifts[e].push(u32(g))
+    }
   }
 
   // Payments are kept by expense, so it's much faster to go through them in that order.

@@ -46,14 +46,14 @@ spec fn spent_if_due(gift: Gift, report: GiftReport, day: Int) -> Int {
   if deadline(gift) <= day { report.spent } else { 0 }
 }
 
-spec fn spent_when_due(gifts: [Gift], plan: Plan, day: Int) -> Int {
+pub spec fn spent_when_due(gifts: [Gift], plan: Plan, day: Int) -> Int {
   require plan.gifts.size == gifts.size
 
   range_list(0, gifts.size).sum(g => spent_if_due(gifts[g], plan.gifts[g], day))
 }
 
 // A report's payments add up to the same when they're taken expense by expense.
-proof fn sum_by_expense(payments: [Payment], count: Int) {
+pub proof fn sum_by_expense(payments: [Payment], count: Int) {
   require count >= 0, every payment in payments { payment.expense < count }
   claim payments.sum(payment => payment.amount)
     == range_list(0, count)
@@ -195,7 +195,7 @@ proof fn no_gain(
 }
 
 // So spending the most of all the gifts is the same as using the least general money.
-proof fn books_balance(purposes: [Purpose], gifts: [Gift], expenses: [Expense], plan: Plan) {
+pub proof fn books_balance(purposes: [Purpose], gifts: [Gift], expenses: [Expense], plan: Plan) {
   require rules.is_valid(purposes, gifts, expenses, plan)
   claim spent_when_due(gifts, plan, no_deadline) + plan.general_total
     == expenses.sum(expense => expense.amount)
@@ -216,7 +216,7 @@ proof fn books_balance(purposes: [Purpose], gifts: [Gift], expenses: [Expense], 
   prove spent_when_due(gifts, plan, no_deadline) == plan.gifts.sum(report => report.spent)
 }
 
-proof fn deadlines_are_dates(gifts: [Gift], plan: Plan, day: Date) {
+pub proof fn deadlines_are_dates(gifts: [Gift], plan: Plan, day: Date) {
   require plan.gifts.size == gifts.size
   claim rules.spent_of_expiring(gifts, plan, day) == spent_when_due(gifts, plan, day.day_number())
 }

@@ -91,3 +91,31 @@ pub proof fn lists_the_payers(funding: Funding, expense: Int) {
     funding.pays(g, expense) == 0 or any payer in funding.payers[expense] { payer.gift == g }
   }
 }
+
+pub proof fn adds_up_by_expense(funding: Funding, g: Int) {
+  require 0 <= g < funding.given.size
+  claim funding.given[g] - funding.unspent[g]
+    == range_list(0, funding.costs.size).sum(e => funding.pays(g, e))
+}
+
+pub proof fn adds_up_by_gift(funding: Funding, e: Int) {
+  require 0 <= e < funding.costs.size
+  claim funding.costs[e] - funding.unfunded[e]
+    == range_list(0, funding.given.size).sum(g => funding.pays(g, e))
+
+  sum_by_gift(funding.payers[e], funding.given.size)
+}
+
+// The plan's reports say what the plan in progress does.
+pub proof fn reports_agree(funding: Funding, books: Books, plan: Plan) {
+  require funding.is_written_as(books, plan)
+  claim every report in plan.gifts { rules.is_tidy(report) }
+  claim every g in 0..books.gifts.size {
+    every e in 0..books.expenses.size { rules.paid(plan.gifts[g], e) == funding.pays(g, e) }
+  }
+
+  claim every report in plan.gifts {
+    report.spent == report.payments.sum(payment => payment.amount)
+      and every payment in report.payments { payment.expense < books.expenses.size }
+  }
+}
