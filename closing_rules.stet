@@ -64,3 +64,31 @@ pub spec fn is_standing(
     and standing.lapsed
       == if gift.last_day is some(last) and last <= closing_day { report.unspent } else { 0 }
 }
+
+// It's as good as what `allocate` returns.
+pub spec fn is_best(purposes: [Purpose], gifts: [Gift], expenses: [Expense], plan: Plan) -> Bool {
+  rules.is_valid(purposes, gifts, expenses, plan)
+    and rules.is_cheapest(purposes, gifts, expenses, plan)
+    and rules.favors_expiring(purposes, gifts, expenses, plan)
+}
+
+// Every cent that has to be added to a closed payment or taken off one, to get from one plan to the
+// other.
+pub spec fn distance(expenses: [Expense], closing_day: Date, from: Plan, to: Plan) -> Int {
+  require from.gifts.size == to.gifts.size
+
+  range_list(0, expenses.size).sum(e => {
+    range_list(0, from.gifts.size).sum(g => {
+      cents_changed(
+        expenses[e],
+        closing_day,
+        rules.paid(from.gifts[g], e),
+        rules.paid(to.gifts[g], e),
+      )
+    })
+  })
+}
+
+pub spec fn cents_changed(expense: Expense, closing_day: Date, before: Int, after: Int) -> Int {
+  if is_closed(expense, closing_day) { max(after - before, before - after) } else { 0 }
+}

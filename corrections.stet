@@ -20,11 +20,12 @@ pub fn smallest(books: Books, closing_day: Date, current: Funding) -> Advice {
   proved require nearest.is_within_shares(books, current)
 
   (fresh, certificate) = search.best_plan(books)
-  better = nearest.find(books, closing_day, current, fresh, certificate)
+  (better, prices) = nearest.find(books, closing_day, current, fresh, certificate)
 
   // A certificate that fits one of the best plans fits them all.
   corrected = better.to_plan(books)
-  if not certificate.shows_best(books, corrected) {
+  if not certificate.shows_best(books, corrected)
+      or not prices.show_nearest(books, closing_day, current, better) {
     panic("the search made corrections that break a rule")
   }
 

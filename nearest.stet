@@ -17,6 +17,7 @@ import ./eligibility { Eligibility, lists_the_eligible }
 import ./funding { Funding, share_of }
 import ./network { Network }
 import ./plan { Plan }
+import ./prices { Prices }
 import ./priority { deadline }
 import ./records { Cents, Gift }
 
@@ -36,9 +37,9 @@ pub fn find(
   current: Funding,
   fresh: Plan,
   stuck: Certificate,
-) -> Funding {
+) -> (Funding, Prices) {
   proved require is_within_shares(books, current)
-  claim result.is_for(books)
+  claim result.0.is_for(books)
 
   nodes = Nodes(books)
   tiers = stuck.gifts + nodes.by_deadline.keys() + [never_stuck] + stuck.expenses
@@ -62,7 +63,7 @@ pub fn find(
     }
   }
 
-  funding
+  (funding, nodes.prices(network))
 }
 
 // Nothing is proved of the network, so what Funding relies on is tested here.
@@ -88,6 +89,16 @@ fn Nodes.new(books: Books) -> Nodes {
 
 fn Nodes.deadline_of(self, gift: Gift) -> Size {
   @by_deadline.get(deadline(gift)) else panic("every gift's deadline has a node")
+}
+
+fn Nodes.prices(self, network: Network) -> Prices {
+  all = network.final_prices()
+  prices = all.map(price => price - all[@funded])
+  Prices {
+    deadlines: Map.of_pairs(@by_deadline.map((day, node) => (day, prices[node]))),
+    gifts: prices[..@funded - @by_deadline.size],
+    expenses: prices[@first_expense..],
+  }
 }
 
 // Neither plan spends more than the expenses' total, so these sums fit.

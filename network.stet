@@ -19,7 +19,7 @@ pub data Arc { room: Cents, to: u32, cost: Cost }
 pub type Network {
   // The arcs from each node.
   pub readonly arcs: List<List<Arc>>,
-  pub readonly prices: List<Int>,
+  prices: List<Int>,
   tiers: List<Int>,
   // What each node has yet to send. It's negative for one that has yet to receive.
   surplus: List<Int>,
@@ -81,6 +81,13 @@ pub fn Network.balance(edit self) {
   }
 
   panic("a surplus has nowhere to go")
+}
+
+// Returns prices that no move with room raises by more than it costs, even one between two tiers.
+// Once the network is balanced, they show that nothing was cheaper.
+pub fn Network.final_prices(self) -> List<Int> {
+  step = (@prices.max() else 0) + 2
+  List.filled_by(@prices.size, node => @tiers[node] * step + @prices[node])
 }
 
 fn Network.find_fair_moves(edit self, highest: Size) {

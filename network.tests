@@ -73,8 +73,9 @@ test "every surplus arrives, and the prices show that no way was cheaper" (seed:
   for (from, to, room, cost) in links { before.link(from, to, 0, room, cost) }
   var after = copy before
   after.balance()
+  prices = after.final_prices()
   for node, arcs in after.arcs {
     expect before.arcs[node].sum(arc => arc.room) - arcs.sum(arc => arc.room) == surplus[node]
-    expect arcs.all(arc => arc.room == 0 or after.prices[arc.to] - after.prices[node] <= arc.cost)
+    expect arcs.all(arc => arc.room == 0 or prices[arc.to] - prices[node] <= arc.cost)
   }
 }

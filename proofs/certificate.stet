@@ -80,7 +80,7 @@ proof fn single_term(count: Int, at: Int, amount: Int) {
   claim range_list(0, count).sum(e => if at == e { amount } else { 0 }) == amount
 }
 
-proof fn spent_by_expense(
+pub proof fn spent_by_expense(
   purposes: [Purpose],
   gift: Gift,
   expenses: [Expense],
