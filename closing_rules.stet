@@ -3,7 +3,7 @@
 
 import time { Date }
 import ./booking_rules { booked_for, booked_from, is_closed }
-import ./plan { GiftClosing, GiftReport, Plan }
+import ./plan { Correction, GiftClosing, GiftReport, Plan }
 import ./records { Booking, Expense, Gift, Purpose }
 import ./rules
 
@@ -91,4 +91,118 @@ pub spec fn distance(expenses: [Expense], closing_day: Date, from: Plan, to: Pla
 
 pub spec fn cents_changed(expense: Expense, closing_day: Date, before: Int, after: Int) -> Int {
   if is_closed(expense, closing_day) { max(after - before, before - after) } else { 0 }
+}
+
+// What the corrections add to this gift's payment toward this expense.
+pub spec fn corrected_by(corrections: [Correction], gift: Gift, expense: Expense) -> Int {
+  corrections.sum(correction => {
+    if correction.gift == gift.id and correction.expense == expense.id {
+      correction.change
+    } else {
+      0
+    }
+  })
+}
+
+// The corrections turn one plan's closed payments into the other's.
+pub spec fn lead_to(
+  gifts: [Gift],
+  expenses: [Expense],
+  closing_day: Date,
+  plan: Plan,
+  corrections: [Correction],
+  better: Plan,
+) -> Bool {
+  plan.gifts.size == gifts.size and better.gifts.size == gifts.size and every g in 0..gifts.size {
+    every e in 0..expenses.size {
+      if is_closed(expenses[e], closing_day) {
+        rules.paid(better.gifts[g], e)
+          == rules.paid(plan.gifts[g], e) + corrected_by(corrections, gifts[g], expenses[e])
+      }
+    }
+  }
+}
+
+// They lead to one of the best plans, which uses this much less general money.
+pub spec fn make_best(
+  purposes: [Purpose],
+  gifts: [Gift],
+  expenses: [Expense],
+  closing_day: Date,
+  plan: Plan,
+  corrections: [Correction],
+  freed: Int,
+) -> Bool {
+  any better: Plan {
+    is_best(purposes, gifts, expenses, better)
+      and lead_to(gifts, expenses, closing_day, plan, corrections, better)
+      and freed == plan.general_total - better.general_total
+  }
+}
+
+pub spec fn size_of(corrections: [Correction]) -> Int {
+  corrections.sum(correction => max(correction.change, -correction.change))
+}
+
+// None of the best plans can be reached with fewer cents.
+pub spec fn are_smallest(
+  purposes: [Purpose],
+  gifts: [Gift],
+  expenses: [Expense],
+  closing_day: Date,
+  plan: Plan,
+  corrections: [Correction],
+) -> Bool {
+  plan.gifts.size == gifts.size and every rival: Plan {
+    if is_best(purposes, gifts, expenses, rival) {
+      size_of(corrections) <= distance(expenses, closing_day, plan, rival)
+    }
+  }
+}
+
+// The positions of a correction's expense and gift, or -1 for one that isn't listed.
+pub spec fn expense_of(expenses: [Expense], correction: Correction) -> Int {
+  expenses.find_where(expense => expense.id == correction.expense) else -1
+}
+
+pub spec fn gift_of(gifts: [Gift], correction: Correction) -> Int {
+  gifts.find_where(gift => gift.id == correction.gift) else -1
+}
+
+pub spec fn comes_before(
+  gifts: [Gift],
+  expenses: [Expense],
+  correction: Correction,
+  e: Int,
+  g: Int,
+) -> Bool {
+  expense_of(expenses, correction) < e
+    or (expense_of(expenses, correction) == e and gift_of(gifts, correction) < g)
+}
+
+// Each is for a listed gift and a closed expense, and isn't zero. They follow the order of the
+// expenses and then of the gifts, with no pair twice.
+pub spec fn are_tidy(
+  gifts: [Gift],
+  expenses: [Expense],
+  closing_day: Date,
+  corrections: [Correction],
+) -> Bool {
+  (every correction in corrections {
+    correction.change != 0
+      and gift_of(gifts, correction) >= 0
+      and expense_of(expenses, correction) >= 0
+      and is_closed(expenses[expense_of(expenses, correction)], closing_day)
+  })
+    and every j in 0..corrections.size {
+      every i in 0..j {
+        comes_before(
+          gifts,
+          expenses,
+          corrections[i],
+          expense_of(expenses, corrections[j]),
+          gift_of(gifts, corrections[j]),
+        )
+      }
+    }
 }

@@ -3,36 +3,62 @@
 import time { Date }
 import ./bookings { is_closed }
 import ./books { Books }
-import ./funding { Funding }
+import ./closing_rules {
+  are_tidy, cents_changed, comes_before, corrected_by, distance, is_best, size_of,
+}
+import ./funding { Funding, reports_agree }
+import ./input_rules
 import ./nearest
-import ./plan { Correction }
+import ./plan { Correction, Plan }
+import ./prices { no_rival_is_nearer }
 import ./records { Cents }
+import ./rules
 import ./search
 
-pub data Advice {
-  corrections: List<Correction>,
-  // What general funds would pay with them all booked.
-  general_total: Cents,
-}
+part proofs/corrections
 
-// `current` is any plan whose closed expenses are funded as they were booked.
-pub fn smallest(books: Books, closing_day: Date, current: Funding) -> Advice {
-  proved require nearest.is_within_shares(books, current)
+// Returns the corrections, and the general money that they'd free. `current` and `plan` are the
+// year as it's booked, in its two forms.
+pub fn smallest(
+  books: Books,
+  closing_day: Date,
+  current: Funding,
+  plan: Plan,
+) -> (List<Correction>, Cents) {
+  proved require has_distinct_ids(books),
+    nearest.is_within_shares(books, current),
+    current.is_written_as(books, plan)
+  claim closing_rules.make_best(
+    books.tree.purposes, books.gifts, books.expenses, closing_day, plan, result.0, result.1,
+  )
+  claim closing_rules.are_smallest(
+    books.tree.purposes, books.gifts, books.expenses, closing_day, plan, result.0,
+  )
+  claim are_tidy(books.gifts, books.expenses, closing_day, result.0)
 
   (fresh, certificate) = search.best_plan(books)
   (better, prices) = nearest.find(books, closing_day, current, fresh, certificate)
 
-  // A certificate that fits one of the best plans fits them all.
+  // The search for `better` isn't proved, so the claims rest on these checks. A certificate that
+  // fits one of the best plans fits them all.
   corrected = better.to_plan(books)
   if not certificate.shows_best(books, corrected)
       or not prices.show_nearest(books, closing_day, current, better) {
     panic("the search made corrections that break a rule")
   }
 
-  Advice {
-    corrections: differences(books, closing_day, current, better),
-    general_total: corrected.general_total,
+  corrections = differences(books, closing_day, current, better)
+  proof list_is_the_change(books, closing_day, current, better, plan, corrected, corrections)
+  prove is_best(books.tree.purposes, books.gifts, books.expenses, corrected)
+  prove every rival: Plan {
+    if is_best(books.tree.purposes, books.gifts, books.expenses, rival) {
+      size_of(corrections) <= distance(books.expenses, closing_day, plan, rival)
+    }
+  } by {
+    no_rival_is_nearer(prices, books, closing_day, current, better, plan, corrected, rival)
   }
+
+  (corrections, plan.general_total - corrected.general_total)
 }
 
 fn differences(
@@ -41,17 +67,29 @@ fn differences(
   current: Funding,
   better: Funding,
 ) -> List<Correction> {
-  proved require current.is_for(books), better.is_for(books)
+  proved require has_distinct_ids(books), current.is_for(books), better.is_for(books)
+  claim are_listed(books, closing_day, current, better, result, books.expenses.size, 0)
+  claim never panics
 
   var corrections = List<Correction>()
   for e, expense in books.expenses {
-    if not is_closed(expense, closing_day) { continue }
-    for g, gift in books.gifts {
-      change = better.paid(g, e) - current.paid(g, e)
-      if change != 0 {
-        corrections.push(Correction { gift: gift.id, expense: expense.id, change })
+    invariant are_listed(books, closing_day, current, better, corrections, e, 0)
+
+    if is_closed(expense, closing_day) {
+      for g, gift in books.gifts {
+        invariant are_listed(books, closing_day, current, better, corrections, e, g)
+
+        spec before = corrections
+        change = better.paid(g, e) - current.paid(g, e)
+        if change != 0 {
+          corrections.push(Correction { gift: gift.id, expense: expense.id, change })
+        }
+
+        proof one_more_gift(books, closing_day, current, better, before, corrections, e, g)
       }
     }
+
+    proof one_more_expense(books, closing_day, current, better, corrections, e)
   }
 
   corrections

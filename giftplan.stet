@@ -87,14 +87,26 @@ export fn close_books(
     }
   }
 
+  // The corrections lead to a plan that's as good as a fresh one, and no smaller list would. These
+  // hold because each call checks its corrections, and would panic if they were wrong.
+  claim if succeeds {
+    closing_rules.make_best(
+      purposes, gifts, expenses, closing_day, result.plan, result.corrections, result.freed,
+    )
+      and closing_rules.are_smallest(
+        purposes, gifts, expenses, closing_day, result.plan, result.corrections,
+      )
+      and closing_rules.are_tidy(gifts, expenses, closing_day, result.corrections)
+  }
+
   books = Books(purposes, gifts, expenses)
   entered = bookings.enter(books, closing_day, booked)
   (current, plan) = closing.complete(books, closing_day, entered)
-  advice = corrections.smallest(books, closing_day, current)
+  (changes, freed) = corrections.smallest(books, closing_day, current, plan)
   Closing {
     gifts: closing.standings(books, closing_day, entered, plan),
-    corrections: advice.corrections,
-    freed: plan.general_total - advice.general_total,
     plan,
+    corrections: changes,
+    freed,
   }
 }
