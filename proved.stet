@@ -1,0 +1,99 @@
+// What's proved of two calls together.
+
+import time { Date }
+import ./booking_rules {
+  booked_for, booked_from, booked_toward, can_be_booked, has_no_pair_twice, is_between, is_closed,
+}
+import ./certificate { spent_by_expense }
+import ./closing_rules { corrected_by, distance, is_best, keeps_booked, lead_to, size_of }
+import ./giftplan { close_books }
+import ./input_rules
+import ./plan { Closing, Correction, Plan }
+import ./records { Booking, Expense, Gift, Purpose }
+import ./rules
+
+part proofs/proved
+
+// `rebooked` is any way to write out the booked payments with the corrections made.
+pub spec fn is_rebooked(
+  gifts: [Gift],
+  expenses: [Expense],
+  closing_day: Date,
+  booked: [Booking],
+  corrections: [Correction],
+  rebooked: [Booking],
+) -> Bool {
+  has_no_pair_twice(rebooked)
+    and (every booking in rebooked { is_listed(gifts, expenses, closing_day, booking) })
+    and every gift in gifts {
+      every expense in expenses {
+        if is_closed(expense, closing_day) {
+          booked_for(rebooked, gift, expense)
+            == booked_for(booked, gift, expense) + corrected_by(corrections, gift, expense)
+        }
+      }
+    }
+}
+
+pub spec fn is_listed(
+  gifts: [Gift],
+  expenses: [Expense],
+  closing_day: Date,
+  booking: Booking,
+) -> Bool {
+  (any gift in gifts { gift.id == booking.gift }) and any expense in expenses {
+    expense.id == booking.expense and is_closed(expense, closing_day)
+  }
+}
+
+// Once booked, the corrections are accepted and make the year as good as a fresh plan. They free
+// what they said that they would, and leave nothing more to correct.
+pub proof fn corrections_can_be_booked(
+  purposes: [Purpose],
+  gifts: [Gift],
+  expenses: [Expense],
+  closing_day: Date,
+  booked: [Booking],
+  before: Closing,
+  rebooked: [Booking],
+) {
+  require close_books(purposes, gifts, expenses, closing_day, booked) returns first
+    and first == before
+  require is_rebooked(gifts, expenses, closing_day, booked, before.corrections, rebooked)
+
+  // `close_books` claims that these are all that it takes to be accepted.
+  claim input_rules.fit_together(purposes, gifts, expenses)
+  claim can_be_booked(purposes, gifts, expenses, closing_day, rebooked)
+
+  claim if close_books(purposes, gifts, expenses, closing_day, rebooked) returns after {
+    is_best(purposes, gifts, expenses, after.plan)
+      and after.plan.general_total == before.plan.general_total - before.freed
+      and after.corrections.size == 0
+  }
+
+  prove every better: Plan {
+    if is_best(purposes, gifts, expenses, better)
+        and lead_to(gifts, expenses, closing_day, before.plan, before.corrections, better) {
+      keeps_booked(gifts, expenses, closing_day, rebooked, better)
+        and can_be_booked(purposes, gifts, expenses, closing_day, rebooked)
+    }
+  } by {
+    prove keeps_booked(gifts, expenses, closing_day, rebooked, better)
+    valid_plan_can_be_booked(purposes, gifts, expenses, closing_day, rebooked, better)
+  }
+
+  if close_books(purposes, gifts, expenses, closing_day, rebooked) returns after {
+    prove every better: Plan {
+      if is_best(purposes, gifts, expenses, better)
+          and keeps_booked(gifts, expenses, closing_day, rebooked, better) {
+        is_best(purposes, gifts, expenses, after.plan)
+          and after.plan.general_total == better.general_total
+      }
+    } by {
+      prove closing_rules.does_as_well(gifts, after.plan, better)
+      as_good_is_best(purposes, gifts, expenses, after.plan, better)
+    }
+
+    best_needs_none(purposes, gifts, expenses, closing_day, after.plan, after.corrections)
+  }
+}
