@@ -1,5 +1,8 @@
-//! A small bookkeeping program, which prints how a year's expenses are funded.
-use stet_giftplan::{allocate, Expense, Gift, Purpose, Share, TimeDate};
+//! A small bookkeeping program, which prints how a year's expenses are funded, and then
+//! closes a month.
+use stet_giftplan::{
+    allocate, close_books, Booking, Expense, Gift, Plan, Purpose, Share, TimeDate,
+};
 
 fn main() -> Result<(), Box<dyn std::error::Error>> {
     let purposes = [
@@ -24,8 +27,32 @@ fn main() -> Result<(), Box<dyn std::error::Error>> {
         expense("Boiler repair", "boiler", day(11, 3), 1_800_00),
     ];
 
-    let plan = allocate(&purposes, &gifts, &expenses)?;
+    print_plan(&allocate(&purposes, &gifts, &expenses)?, &expenses);
 
+    // In February nobody knew about the boiler, so all of Bo's gift went toward the slates.
+    let closing_day = day(2, 28);
+    let booked =
+        [booking("Bo's gift", "Slates", 2_000_00), booking("Ann's gift", "Slates", 500_00)];
+    let year = close_books(&purposes, &gifts, &expenses, &closing_day, &booked)?;
+
+    println!("\nClosed through {closing_day}");
+    print_plan(&year.plan, &expenses);
+    for gift in &year.gifts {
+        let (spent, lapsed) = (dollars(gift.spent_on_closed), dollars(gift.lapsed));
+        println!("{}: {spent} on closed expenses, {lapsed} lapsed", gift.id);
+    }
+
+    println!("Corrections would free {}", dollars(year.freed));
+    for correction in &year.corrections {
+        let sign = if correction.change < 0 { '-' } else { '+' };
+        let amount = dollars(correction.change.abs());
+        println!("  {} on {}: {sign}{amount}", correction.gift, correction.expense);
+    }
+
+    Ok(())
+}
+
+fn print_plan(plan: &Plan, expenses: &[Expense]) {
     for report in &plan.gifts {
         println!(
             "{}: {} spent, {} left",
@@ -44,8 +71,6 @@ fn main() -> Result<(), Box<dyn std::error::Error>> {
             print_line(expense, cents);
         }
     }
-
-    Ok(())
 }
 
 fn print_line(expense: &Expense, cents: i64) {
@@ -71,4 +96,8 @@ fn gift(id: &str, purpose: &str, cents: i64) -> Gift {
 
 fn expense(id: &str, purpose: &str, date: TimeDate, cents: i64) -> Expense {
     Expense { id: id.into(), purpose: purpose.into(), date, amount: cents }
+}
+
+fn booking(gift: &str, expense: &str, cents: i64) -> Booking {
+    Booking { gift: gift.into(), expense: expense.into(), amount: cents }
 }

@@ -1,5 +1,8 @@
 //! Checks what only a caller in Rust can see: how values and errors cross into the library.
-use stet_giftplan::{allocate, stet, Expense, Gift, Payment, Problem, Purpose, Share, TimeDate};
+use stet_giftplan::{
+    allocate, close_books, stet, Booking, BookingProblem, CloseBooksFailure, Closing, Correction,
+    Expense, Gift, Payment, Problem, Purpose, Share, TimeDate,
+};
 
 fn roof() -> [Purpose; 1] {
     [Purpose { name: "roof".into(), parent: None }]
@@ -76,6 +79,51 @@ fn a_date_that_does_not_exist_is_rejected() {
     assert!(rejection(starts, expense(1)).contains("gifts[0].first_day"));
     let ends = Gift { last_day: Some(date), ..gift(1) };
     assert!(rejection(ends, expense(1)).contains("gifts[0].last_day"));
+}
+
+/// Closes February, with this much of the gift booked toward the slates.
+fn close(
+    gifts: &[Gift],
+    cost: i64,
+    amount: i64,
+) -> Result<Closing, stet::Error<CloseBooksFailure>> {
+    let booked = [Booking { gift: "Ann".into(), expense: "Slates".into(), amount }];
+    close_books(&roof(), gifts, &[expense(cost)], &expense(cost).date, &booked)
+}
+
+#[test]
+fn the_largest_corrections_come_back_with_their_signs() {
+    let expiring = Gift { id: "Bo".into(), last_day: Some(expense(0).date), ..gift(i64::MAX) };
+    let year = close(&[gift(i64::MAX), expiring], i64::MAX, i64::MAX).unwrap();
+    let on_slates =
+        |gift: &str, change| Correction { gift: gift.into(), expense: "Slates".into(), change };
+    assert_eq!(year.corrections, [on_slates("Ann", -i64::MAX), on_slates("Bo", i64::MAX)]);
+    assert_eq!((year.gifts[0].spent_on_closed, year.gifts[1].lapsed), (i64::MAX, i64::MAX));
+}
+
+#[test]
+fn a_closing_tells_a_fault_in_the_bookings_from_one_in_the_records() {
+    let error = close(&[gift(5)], 9, 6).unwrap_err();
+    assert_eq!(error.to_string(), "the payments from \"Ann\" add up to more than the gift");
+    let problem = CloseBooksFailure::BookingProblem(BookingProblem::MoreThanGift("Ann".into()));
+    assert!(matches!(error, stet::Error::Failed(failure) if failure == problem));
+
+    let error = close(&[gift(5), gift(5)], 9, 1).unwrap_err();
+    let problem = CloseBooksFailure::Problem(Problem::DuplicateGift("Ann".into()));
+    assert!(matches!(error, stet::Error::Failed(failure) if failure == problem));
+}
+
+#[test]
+fn a_negative_payment_or_a_closing_day_that_does_not_exist_is_rejected() {
+    let no_day = TimeDate { year: 2026, month: 2, day: 29 };
+    for (outcome, message) in [
+        (close(&[gift(5)], 9, -1), "an amount can't be negative"),
+        (close_books(&[], &[], &[], &no_day, &[]), "closing_day"),
+    ] {
+        let Err(stet::Error::Call(error)) = outcome else { panic!("expected a rejection") };
+        assert_eq!(error.kind, stet::ErrorKind::InvalidArgument);
+        assert!(error.to_string().contains(message));
+    }
 }
 
 #[test]
