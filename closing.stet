@@ -39,7 +39,6 @@ pub fn complete(books: Books, closing_day: Date, booked: Funding) -> (Funding, P
   (rest, certificate) = search.best_plan(left)
   if not certificate.shows_best(left, rest) { panic("the search made a plan that breaks a rule") }
 
-  prove is_left(books, closing_day, booked, left)
   var funding = copy booked
   for g, report in rest.gifts {
     invariant has_added(books, booked, funding, rest.gifts[..g])

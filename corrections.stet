@@ -49,7 +49,6 @@ pub fn smallest(
 
   corrections = differences(books, closing_day, current, better)
   proof list_is_the_change(books, closing_day, current, better, plan, corrected, corrections)
-  prove is_best(books.tree.purposes, books.gifts, books.expenses, corrected)
   prove every rival: Plan {
     if is_best(books.tree.purposes, books.gifts, books.expenses, rival) {
       size_of(corrections) <= distance(books.expenses, closing_day, plan, rival)
@@ -77,8 +76,6 @@ fn differences(
 
     if is_closed(expense, closing_day) {
       for g, gift in books.gifts {
-        invariant are_listed(books, closing_day, current, better, corrections, e, g)
-
         spec before = corrections
         change = better.paid(g, e) - current.paid(g, e)
         if change != 0 {

@@ -13,7 +13,7 @@ import time { Date }
 import ./bookings { is_closed }
 import ./books { Books }
 import ./certificate { Certificate, never_stuck }
-import ./eligibility { Eligibility, lists_the_eligible }
+import ./eligibility { Eligibility }
 import ./funding { Funding, share_of }
 import ./network { Network }
 import ./plan { Plan }
@@ -131,14 +131,7 @@ fn link_all(
 
     unspent = current.unspent[g]
     network.link(nodes.deadline_of(gift), g, gift.amount - unspent, unspent, 0)
-    proof lists_the_eligible(eligibility, books, g)
-    for e in eligibility.expenses(g) {
-      invariant every list in eligible_gifts {
-        every listed in list { listed < books.gifts.size }
-      }
-
-      eligible_gifts[e].push(u32(g))
-    }
+    for e in eligibility.expenses(g) { eligible_gifts[e].push(u32(g)) }
   }
 
   // Payments are kept by expense, so it's much faster to go through them in that order.

@@ -45,8 +45,6 @@ pub fn Prices.show_nearest(
   }
 
   for e, expense in books.expenses {
-    invariant every i in 0..e { @fit_expense(books, closing_day, current, better, i) }
-
     if better.unfunded[e] > 0 and @expenses[e] < 0 { return false }
     if better.unfunded[e] < expense.amount and @expenses[e] > 0 { return false }
     for g in 0..books.gifts.size {

@@ -78,7 +78,6 @@ pub proof fn corrections_can_be_booked(
         and can_be_booked(purposes, gifts, expenses, closing_day, rebooked)
     }
   } by {
-    prove keeps_booked(gifts, expenses, closing_day, rebooked, better)
     valid_plan_can_be_booked(purposes, gifts, expenses, closing_day, rebooked, better)
   }
 
@@ -90,7 +89,6 @@ pub proof fn corrections_can_be_booked(
           and after.plan.general_total == better.general_total
       }
     } by {
-      prove closing_rules.does_as_well(gifts, after.plan, better)
       as_good_is_best(purposes, gifts, expenses, after.plan, better)
     }
 

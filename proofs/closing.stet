@@ -286,15 +286,10 @@ proof fn beats_rival(
   books_balance(books.tree.purposes, books.gifts, books.expenses, rival)
   books_balance(left.tree.purposes, left.gifts, left.expenses, rest)
   books_balance(left.tree.purposes, left.gifts, left.expenses, open)
-  prove rest.general_total <= open.general_total
   prove every day: Date {
     rules.spent_of_expiring(books.gifts, rival, day)
       <= rules.spent_of_expiring(books.gifts, plan, day)
   } by {
-    prove rules.spent_of_expiring(left.gifts, open, day)
-      <= rules.spent_of_expiring(left.gifts, rest, day)
-    deadlines_are_dates(books.gifts, plan, day)
-    deadlines_are_dates(books.gifts, rival, day)
     deadlines_are_dates(left.gifts, rest, day)
     deadlines_are_dates(left.gifts, open, day)
   }

@@ -112,6 +112,7 @@ proof fn spend_alike(books: Books, ours: Plan, rival: Plan, g: Int) {
     deadlines_are_dates(books.gifts, ours, day)
     deadlines_are_dates(books.gifts, rival, day)
   } else {
+    // Both plans use the same general money, so they spend the same in all.
     books_balance(books.tree.purposes, books.gifts, books.expenses, ours)
     books_balance(books.tree.purposes, books.gifts, books.expenses, rival)
   }
@@ -217,13 +218,9 @@ proof fn payment_costs(
     >= at_price(prices.expenses, e, extra(ours, rival, g, e))
       - at_price(prices.gifts, g, extra(ours, rival, g, e))
 
-  reports_agree(current, books, plan)
   reports_agree(better, books, ours)
   prove prices.fit_payment(books, closing_day, current, better, g, e)
   (booked, paid, theirs) = (current.pays(g, e), better.pays(g, e), rules.paid(rival.gifts[g], e))
-  prove rules.is_allowed(books.tree.purposes, books.gifts[g], books.expenses[e], theirs)
-  prove theirs <= paid
-    or rules.is_allowed(books.tree.purposes, books.gifts[g], books.expenses[e], paid + 1)
   cents_cost(
     books.expenses[e],
     closing_day,
@@ -279,10 +276,8 @@ proof fn expense_gains(
   prove gifts.sum(g => extra(ours, rival, g, e))
     == rival.gifts.sum(report => rules.paid(report, e))
       - ours.gifts.sum(report => rules.paid(report, e))
-  prove gifts.sum(g => extra(ours, rival, g, e)) == ours.general[e] - rival.general[e]
   prove rival.general[e] <= books.expenses[e].amount
   prove prices.fit_expense(books, closing_day, current, better, e)
-  prove prices.expenses[e] * (ours.general[e] - rival.general[e]) >= 0
 }
 
 // And those from one gift are worth no more than they would be at its deadline's price.

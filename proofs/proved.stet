@@ -24,17 +24,9 @@ proof fn valid_plan_can_be_booked(
     }
   }
 
-  prove every at in 0..booked.size {
-    booking_rules.is_sound(purposes, gifts, expenses, closing_day, booked[at])
-  } by {
-    stands_alone(booked, at)
-  }
-
   prove every g in 0..gifts.size { booked_from(booked, gifts[g]) <= gifts[g].amount } by {
     from_by_expense(booked, gifts[g], expenses)
     spent_by_expense(purposes, gifts[g], expenses, plan.gifts[g])
-    prove range_list(0, expenses.size).sum(e => booked_for(booked, gifts[g], expenses[e]))
-      <= range_list(0, expenses.size).sum(e => rules.paid(plan.gifts[g], e))
   }
 
   prove every e in 0..expenses.size {
@@ -43,17 +35,6 @@ proof fn valid_plan_can_be_booked(
     toward_by_gift(booked, gifts, expenses[e])
     prove range_list(0, gifts.size).sum(g => booked_for(booked, gifts[g], expenses[e]))
       <= plan.gifts.sum(report => rules.paid(report, e))
-  }
-}
-
-proof fn stands_alone(booked: [Booking], at: Int) {
-  require has_no_pair_twice(booked), 0 <= at < booked.size
-  claim every gift: Gift {
-    every expense: Expense {
-      if is_between(booked[at], gift.id, expense.id) {
-        booked_for(booked, gift, expense) == booked[at].amount
-      }
-    }
   }
 }
 
@@ -124,5 +105,4 @@ proof fn best_needs_none(
   claim corrections.size == 0
 
   prove distance(expenses, closing_day, plan, plan) == 0
-  prove size_of(corrections) >= corrections.size
 }
