@@ -100,7 +100,9 @@ test "closed expenses are as booked, and the others as allocate plans them alone
 test "booked corrections are accepted, and make the year as good as a fresh plan" (seed: u64) {
   var rng = random.new(seed)
   (gift_count, expense_count) = (1 + rng.below(30), 1 + rng.below(80))
-  most = [3, 1_000, 1_000_000_000_000][rng.below(3)]
+
+  // With the last of these, the expenses may add up to nearly the most that's accepted.
+  most = [3, 1_000, 1_000_000_000_000, Int.max_value() / max(expense_count, 4)][rng.below(4)]
   var ledger = random_ledger(edit rng, gift_count, expense_count, most)
   before = ledger.close(edit rng)
   expect ledger.close(edit rng) == before

@@ -22,7 +22,7 @@ import ./priority { deadline }
 import ./records { Cents, Gift }
 
 // The gifts' nodes come first, at their own positions, and then these in order. The expenses are
-// last so that a set of an expense's neighbors needs few bits.
+// last so that each has its own links, and a set of its neighbors needs few bits.
 type Nodes { by_deadline: Map<Int, Size>, funded: Size, first_expense: Size }
 
 pub spec fn is_within_shares(books: Books, funding: Funding) -> Bool {
@@ -58,8 +58,10 @@ pub fn find(
 
   // What a link carries is the room that there is to take it back.
   for e in 0..books.expenses.size {
-    for arc in network.arcs[nodes.first_expense + e] {
-      if arc.to != nodes.funded and arc.room > 0 { pay(edit funding, arc.to, e, arc.room) }
+    for link in network.links[nodes.first_expense + e] {
+      if link.earlier != nodes.funded and link.room_out > 0 {
+        pay(edit funding, link.earlier, e, link.room_out)
+      }
     }
   }
 

@@ -13,18 +13,18 @@ import ./records { Cents }
 // What it costs to move one cent.
 pub type Cost = i8 where -1 <= it <= 1
 
-// One direction of a link. There's one for each pair of a gift and an expense, so it's kept small.
-pub data Arc { room: Cents, to: u32, cost: Cost }
+// A link is kept just once, with the later of its two nodes. Moving out is going to the earlier
+// one.
+pub data Link { room_out: Cents, room_in: Cents, earlier: u32, cost_out: Cost }
 
 pub type Network {
-  // The arcs from each node.
-  pub readonly arcs: List<List<Arc>>,
+  pub readonly links: List<List<Link>>,
   prices: List<Int>,
   tiers: List<Int>,
   // What each node has yet to send. It's negative for one that has yet to receive.
   surplus: List<Int>,
   // Where each node has room to move to, for each cost from -1 up, and which of those moves are
-  // fair. A hard year goes through these thousands of times, which the arcs are too slow for.
+  // fair. A hard year goes through these thousands of times, which the links are too slow for.
   moves: List<[BitSet; 3]>,
   fair: List<BitSet>,
 }
@@ -33,7 +33,7 @@ pub type Network {
 // link up to a higher tier ends full, and one down to a lower tier ends empty.
 pub fn Network.new(take surplus: List<Int>, take tiers: List<Int>) -> Network {
   Network {
-    arcs: List.filled(surplus.size, List<Arc>()),
+    links: List.filled(surplus.size, List<Link>()),
     prices: List.filled(surplus.size, 0),
     moves: List.filled(surplus.size, [BitSet.new(), BitSet.new(), BitSet.new()]),
     fair: List.filled(surplus.size, BitSet.new()),
@@ -54,22 +54,25 @@ pub fn Network.link(edit self, from: Size, to: Size, carried: Cents, room: Cents
     @surplus[from] -= sent
     @surplus[to] += sent
   } else if carried > 0 or room > 0 {
-    @add_arc(from, Arc { room, to: u32(to), cost })
-    @add_arc(to, Arc { room: carried, to: u32(from), cost: -cost })
-  }
-}
+    @links[max(from, to)].push(
+      if from > to {
+        Link { room_out: room, room_in: carried, earlier: u32(to), cost_out: cost }
+      } else {
+        Link { room_out: carried, room_in: room, earlier: u32(from), cost_out: -cost }
+      }
+    )
 
-fn Network.add_arc(edit self, from: Size, arc: Arc) {
-  @arcs[from].push(arc)
-  if arc.room > 0 { @moves[from][arc.cost + 1].add(arc.to) }
+    if room > 0 { @moves[from][1 + cost].add(to) }
+    if carried > 0 { @moves[to][1 - cost].add(from) }
+  }
 }
 
 // Sends every surplus to where it's lacking. There has to be a way to.
 pub fn Network.balance(edit self) {
-  for edit arcs in @arcs { arcs.sort_by(arc => (arc.to, arc.cost)) }
+  for edit links in @links { links.sort_by(link => (link.earlier, link.cost_out)) }
 
   // What's lacking is at the highest price, and no path costs as much as there are nodes.
-  for highest in 0..=@arcs.size {
+  for highest in 0..=@links.size {
     @find_fair_moves(highest)
     while @fill_shortest_paths() {}
     if @surplus.all(cents => cents == 0) { return }
@@ -159,34 +162,38 @@ fn first_shared(ours: BitSet, theirs: BitSet) -> Size? {
 // Sends all that a path of fair moves has room for.
 fn Network.send_along(edit self, path: [Size]) {
   end = path.size - 1
-  arcs = List.filled_by(end, at => @fair_arc(path[at], path[at + 1]))
+  places = List.filled_by(end, at => @fair_link(path[at], path[at + 1]))
   var amount = min(@surplus[path[0]], -@surplus[path[end]])
-  for at, arc in arcs { amount = min(amount, @arcs[path[at]][arc].room) }
-
-  for at, arc in arcs {
-    @add_room(path[at], arc, -amount)
-    @add_room(path[at + 1], @fair_arc(path[at + 1], path[at]), amount)
+  for at, place in places {
+    link = @links[max(path[at], path[at + 1])][place]
+    amount = min(amount, if path[at] > path[at + 1] { link.room_out } else { link.room_in })
   }
 
+  for at, place in places { @send(path[at], path[at + 1], place, amount) }
   @surplus[path[0]] -= amount
   @surplus[path[end]] += amount
 }
 
-// Changes the room for a fair move.
-fn Network.add_room(edit self, from: Size, at: Size, change: Int) {
-  edit arc = @arcs[from][at]
-  arc.room += change
-  if arc.room > 0 {
-    @moves[from][arc.cost + 1].add(arc.to)
-    @fair[from].add(arc.to)
-  } else {
-    @moves[from][arc.cost + 1].remove(arc.to)
-    @fair[from].remove(arc.to)
+// Makes a fair move, whose reverse is then fair too.
+fn Network.send(edit self, from: Size, to: Size, place: Size, amount: Cents) {
+  edit link = @links[max(from, to)][place]
+  outward = if from > to { amount } else { -amount }
+  link.room_out -= outward
+  link.room_in += outward
+
+  cost = @prices[to] - @prices[from]
+  if link.room_out == 0 or link.room_in == 0 {
+    @moves[from][1 + cost].remove(to)
+    @fair[from].remove(to)
   }
+
+  @moves[to][1 - cost].add(from)
+  @fair[to].add(from)
 }
 
-// Returns where a fair move is among its node's arcs, which `balance` has sorted.
-fn Network.fair_arc(self, from: Size, to: Size) -> Size {
-  wanted = (Int(to), @prices[to] - @prices[from])
-  @arcs[from].partition_point(arc => (Int(arc.to), Int(arc.cost)) < wanted)
+// Returns where a fair move is among its later node's links, which `balance` has sorted.
+fn Network.fair_link(self, from: Size, to: Size) -> Size {
+  (earlier, later) = (min(from, to), max(from, to))
+  wanted = (Int(earlier), @prices[earlier] - @prices[later])
+  @links[later].partition_point(link => (Int(link.earlier), Int(link.cost_out)) < wanted)
 }

@@ -2,9 +2,26 @@ import random
 
 fn in_one_tier(surplus: [Int]) -> Network { Network(surplus, List.filled(surplus.size, 0)) }
 
+data Arc { to: Size, room: Cents, cost: Cost }
+
+// Every move from a node, whether it has room or not.
+fn Network.arcs(self, from: Size) -> List<Arc> {
+  var arcs =
+    @links[from].map(link => Arc { to: link.earlier, room: link.room_out, cost: link.cost_out })
+  for to, links in @links {
+    for link in links {
+      if link.earlier == from {
+        arcs.push(Arc { to, room: link.room_in, cost: -link.cost_out })
+      }
+    }
+  }
+
+  arcs
+}
+
 // What the links from one node to another carry, if there are none the other way.
 fn Network.carried(self, from: Size, to: Size) -> Int {
-  @arcs[to].sum(arc => if arc.to == from { Int(arc.room) } else { 0 })
+  @arcs(to).sum(arc => if arc.to == from { Int(arc.room) } else { 0 })
 }
 
 test "a longer path is filled first if it's cheaper" {
@@ -20,7 +37,7 @@ test "what a link carries can be taken back" {
   network.link(0, 1, 3, 0, -1)
   network.link(0, 1, 2, 0, 0)
   network.balance()
-  expect network.arcs[1].map(arc => Int(arc.room)) == [0, 1]
+  expect network.arcs(1).map(arc => Int(arc.room)) == [0, 1]
 }
 
 test "an earlier path is undone when another surplus needs its place" {
@@ -38,7 +55,7 @@ test "a link between tiers is filled or emptied, and the others make up for it" 
   network.link(2, 1, 2, 9, 0)
   network.link(1, 0, 0, 9, 1)
   network.balance()
-  expect network.carried(1, 0) == 3 and network.arcs[2] == []
+  expect network.carried(1, 0) == 3 and network.arcs(2) == []
 }
 
 test "the largest amount is sent whole" {
@@ -74,8 +91,9 @@ test "every surplus arrives, and the prices show that no way was cheaper" (seed:
   var after = copy before
   after.balance()
   prices = after.final_prices()
-  for node, arcs in after.arcs {
-    expect before.arcs[node].sum(arc => arc.room) - arcs.sum(arc => arc.room) == surplus[node]
+  for node in 0..count {
+    arcs = after.arcs(node)
+    expect before.arcs(node).sum(arc => arc.room) - arcs.sum(arc => arc.room) == surplus[node]
     expect arcs.all(arc => arc.room == 0 or prices[arc.to] - prices[node] <= arc.cost)
   }
 }
