@@ -3,7 +3,8 @@
 A library for Rust that matches a church's expenses to gifts given for particular purposes. It frees
 as much general money as the donors' conditions allow, and uses the gifts that expire soonest first.
 You pass in the purposes, the gifts and the year's expenses, and get back a report for each gift and
-the cost that's left to general funds. It keeps nothing between calls.
+the cost that's left to general funds. It keeps nothing between calls. Once you've booked some
+months, a second call keeps them as they are, and offers the smallest corrections.
 
 ## Use it
 Build the crate, and run the small caller in hosts/rust:
@@ -67,6 +68,51 @@ second. The larger one takes about 5 s if it has a chain of hundreds of short gi
 make way for the next. Such a chain costs more beside gifts with tiny shares, and can cost minutes if
 there are also hundreds of expenses so small that no gift's share of them comes to a cent.
 
+## Close a month
+`allocate` plans afresh, so it may change a month that you've already reported. `close_books` takes
+the same records, with each gift at its full amount, and also a closing day and the booked payments.
+
+```rust
+use stet_giftplan::{close_books, Booking};
+
+// With the records above, $300 of the tents was booked to the grant.
+let booked = [Booking { gift: "Youth grant".into(), expense: "Tents".into(), amount: 300_00 }];
+let april = TimeDate { year: 2026, month: 4, day: 30 };
+let year = close_books(&purposes, &gifts, &expenses, &april, &booked)?;
+
+println!("General funds pay {}", year.plan.general_total); // 34025
+for gift in &year.gifts {
+    // Youth grant: 30000 on closed expenses, 0 lapsed
+    println!("{}: {} on closed expenses, {} lapsed", gift.id, gift.spent_on_closed, gift.lapsed);
+}
+for correction in &year.corrections {
+    // Youth grant on Tents: +2012
+    println!("{} on {}: {:+}", correction.gift, correction.expense, correction.change);
+}
+println!("They would free {}", year.freed); // 2012
+```
+
+- An expense dated on or before the closing day is closed. It's funded by just its booked payments,
+  and the rest of it by general funds. The others are planned from what's left of each gift.
+- `year.plan` covers the whole year. A gift's unspent money has `lapsed` if its last day is on or
+  before the closing day.
+- `year.corrections` are the fewest cents to add to booked payments, or take off them, that would make
+  the year as good as a fresh plan. They aren't in `year.plan`. They may free nothing, and only save
+  a gift from expiring. They may spend money that has lapsed, on expenses within its dates.
+- Book all of the corrections or none, since a part of the list may be refused or do harm. Add each to
+  its pair's payment, as a pair can't be booked twice.
+- A refusal is `stet::Error::Failed(CloseBooksFailure)`, which holds a `Problem` as above or a
+  `BookingProblem`. That names a payment whose gift or expense isn't listed, whose expense isn't
+  closed, that's booked twice, or that's outside its gift's purpose, dates or share. Or it names a
+  gift or an expense that the payments add up to more than. A payment of zero breaks no donor's
+  condition, and a negative one is an `InvalidArgument`.
+
+A year of 200 gifts and 5,000 expenses is usually closed in about 0.1 s, and one whose bookings are
+as tangled as we could make them in about a second. The call plans the year twice, so it's slowest
+where `allocate` is. If nearly all 200 gifts each pay under 1% of nearly every expense, it can take
+1.5 s, and over 3 s on a busy machine. Its memory grows with the pairs of a gift and an expense that
+it may pay. A year of 2,000 and 50,000 takes 4 to 12 s, and up to 3 GB if every gift may pay them all.
+
 ## What's proved, and what's tested
 **These are proved of `allocate`, for every input.** input_rules.stet and rules.stet have their
 exact wording.
@@ -82,6 +128,25 @@ exact wording.
 - No plan that keeps those rules uses less general money.
 - Whatever day you pick, no such plan spends more of the gifts that expire by then.
 
+**These are proved of `close_books`, for every call that returns or refuses.** booking_rules.stet and
+closing_rules.stet have their exact wording.
+- You get an answer just when your records fit together and your payments have none of the faults
+  above. A refusal is true of the records that it names.
+- Each gift pays just what you booked toward each closed expense. The whole year's plan keeps the
+  rules above for gifts, reports and expenses.
+- No plan that keeps those rules and your closed payments uses less general money, or spends more of
+  the gifts that expire by any day.
+- Each gift's `spent_on_closed` is what you booked from it, and its `lapsed` is as described above.
+- Checking the payments and making the plan always end, and never panic.
+
+**These are checked on every call of `close_books`,** by a check that's proved to pass no wrong list.
+The search for the corrections isn't proved. If it went wrong you'd get `Aborted`, and no plan.
+- Once all booked, the corrections are accepted, make the year as good as a fresh plan, free just
+  `freed`, and leave nothing to correct. proved.stet has that wording.
+- No list of fewer cents would make the year as good.
+- They name only closed expenses, with no pair twice and none of zero, in the order of your expenses
+  and then of your gifts.
+
 **Where the proofs stop.** They begin once your arguments have crossed from Rust, and end before the
 result crosses back. They suppose that memory doesn't run out, and that Stet's standard library does
 what it says. They show that a call ends, but not how soon.
@@ -92,19 +157,27 @@ what it says. They show that a call ends, but not how soon.
   with three models, on random trees of up to 26 purposes: every possible plan for 3 gifts, a min-cut
   formula for 7, and a textbook maximum flow for up to 60.
 - That a gift pays its earliest expenses first, when nothing needs rearranging.
-- The wording of a `Problem`'s message.
+- That `close_books` plans the open expenses just as `allocate` would on their own, ties included.
+- That the search for corrections always ends with a list that passes its check, and the same one in
+  whatever order the payments are passed. Its size is also compared with every possible plan for 3
+  gifts, and with a textbook minimum-cost flow for up to 26.
+- The wording of a `Problem`'s or a `BookingProblem`'s message.
 - How values and errors pass to and from Rust. That includes `InvalidArgument`, which is checked at
   run time, and `Aborted`, which test/failed_check.sh brings about with a broken search.
-- That very large years finish soon. Each one in the tests has 30 seconds.
+- That very large years finish soon. Each one in the tests has 30 seconds to be planned. A closing of
+  200 gifts and 5,000 expenses has 2 seconds, or 5 if it's built to be hard.
 
 ## Where things are
 | File | What it has |
 |-|-|
-| giftplan.stet | `allocate` and its claims |
-| input_rules.stet, rules.stet | The terms that those claims use |
+| giftplan.stet | `allocate`, `close_books` and their claims |
+| proved.stet | What's proved of booking the corrections and closing again |
+| input_rules.stet, rules.stet, booking_rules.stet, closing_rules.stet | The terms that those claims use |
 | records.stet, plan.stet | What's passed in, and what comes back |
-| books.stet, purpose_tree.stet | The checks on input |
+| books.stet, purpose_tree.stet, bookings.stet | The checks on input |
 | search.stet | The search, which uses priority, eligibility, funding, heights and floors |
 | audit.stet, certificate.stet | The check that a plan is valid and the best |
+| closing.stet | The plan around what's booked |
+| corrections.stet | The corrections, which nearest and network find, and prices checks |
 | proofs/ | Each module's lemmas, and saved proofs in found/ |
 | hosts/rust/ | The small caller and its tests, which test/hosts.sh runs |
