@@ -165,7 +165,7 @@ what it says. They show that a call ends, but not how soon.
 - How values and errors pass to and from Rust. That includes `InvalidArgument`, which is checked at
   run time, and `Aborted`, which test/failed_check.sh brings about with a broken search.
 - That very large years finish soon. Each one in the tests has 30 seconds to be planned. A closing of
-  200 gifts and 5,000 expenses has 2 seconds, or 5 if it's built to be hard.
+  200 gifts and 5,000 expenses has 2 seconds, or 5 to 10 if it's built to be hard.
 
 ## Where things are
 | File | What it has |

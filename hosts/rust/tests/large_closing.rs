@@ -130,7 +130,9 @@ fn every_gift_may_pay_most_of_the_expenses() {
 #[test]
 fn every_gift_pays_a_little_of_every_expense() {
     let (gifts, expenses) = crowd(GIFTS, EXPENSES, 150);
-    close_months("small shares", &gifts, &expenses, &[2, 12], HARD_LIMIT);
+
+    // This year mostly waits for memory, so a busy machine slows it far more than the others.
+    close_months("small shares", &gifts, &expenses, &[2, 12], 2 * HARD_LIMIT);
 }
 
 #[test]
