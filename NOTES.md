@@ -1,12 +1,13 @@
 # Notes
 
 ## Open questions about the spec
-- **May a correction spend money that has lapsed?** It may, on an expense within the gift's dates, as
-  the ticket's fourth case does. If that money has gone back to its donor, the caller has to pass the
-  gift at what was kept, or the advice will count on money that isn't there.
-- **Is a booked payment of zero ever refused?** It "breaks no donor's condition", so it's excused from
-  its gift's purpose, dates and share. It's still refused if its gift or expense isn't listed, its
-  expense isn't closed, or its pair is booked twice.
+- **Do a gift's dates go by a late bill's entry day?** No, by its own date, though the ticket says to
+  "treat a late bill as an expense of its entry day". Otherwise a gift that starts on February 1 would
+  pay a January bill that was entered in February, against rule 1. And one that ends on June 30
+  couldn't pay a June bill that was entered in July, as a fresh plan does, against rules 5 and 10. So
+  closing June may plan money from a gift that has just expired, and doesn't count that as lapsed.
+- **Does a late bill lose its turn when a gift can't pay everything?** No. Open expenses are still
+  planned just as `allocate` would plan them, so "earliest first" goes by a bill's own date too.
 
 ## Rules that must always hold
 1. My gift is spent only on my purpose or a part of it, and only on costs within my dates.
@@ -23,6 +24,8 @@
 10. Once booked, the corrections are accepted and make my year as good as a fresh plan. No smaller
     list would, counting every cent added and every cent taken off.
 11. Corrections are only advice, and never alter the plan that they come with.
+12. A bill that I enter after the closing day is never counted as closed, and is never in a correction.
+13. With no late bills, every answer is the same as with no entry days.
 
 ## Other rules that a user would notice
 - A share limits each expense, rounded down, and not their total. Different grants' shares add up.
@@ -44,14 +47,19 @@
 - `unspent` includes money that has expired. Closing the books also says how much of it has lapsed:
   all of it if the gift's last day is on or before the closing day, and otherwise none.
 - `allocate` plans afresh, so adding an expense may change which gift pays for an earlier one.
-- An expense dated on or before the closing day is closed. General funds pay whatever wasn't booked
-  for it, even if a gift could have, or the bill was entered late.
+- A bill is late if its entry day is after its date. Any other entry day changes nothing, and
+  `allocate` ignores them all, but both calls refuse one that doesn't exist.
+- An expense is closed once its date, and its entry day if it has one, are on or before the closing
+  day. General funds pay whatever wasn't booked for it, even if a gift could have.
 - The other expenses are planned from what's left of each gift, just as `allocate` would plan them.
 - Corrections list each pair once at most and none of zero, in the order of the expenses and then of
   the gifts. The same records give the same list, in whatever order the payments were booked.
 - The order among gifts that expire together is never a reason to correct. Spending more of a gift
   that expires sooner is, even if it frees no general money.
+- A correction may spend money that has lapsed, on an expense within the gift's dates. If some went
+  back to its donor, the caller passes a smaller gift.
 - A booked payment is refused if its gift or expense isn't listed, its expense isn't closed, its pair
   is booked twice, or it's outside its gift's purpose, dates or share. So are payments that add up to
   more than their gift or their expense. One that's more than its whole expense is refused for that,
   and not for its share.
+- A payment of zero is excused from its gift's purpose, dates and share, and is refused for the rest.
