@@ -36,6 +36,7 @@ fn main() -> Result<(), Box<dyn std::error::Error>> {
         purpose: "camp".into(),
         date: TimeDate { year: 2026, month: 4, day: 18 },
         amount: 640_25,
+        entry_day: None,
     }];
 
     let plan = allocate(&purposes, &gifts, &expenses)?;

@@ -5,7 +5,14 @@ import time { Date }
 import ./records { Booking, BookingProblem, Expense, Gift, Purpose }
 import ./rules
 
-pub spec fn is_closed(expense: Expense, closing_day: Date) -> Bool { expense.date <= closing_day }
+// A late bill is closed by its entry day, and any other expense by its date.
+pub spec fn is_closed(expense: Expense, closing_day: Date) -> Bool {
+  if expense.entry_day is some(entered) and entered > expense.date {
+    entered <= closing_day
+  } else {
+    expense.date <= closing_day
+  }
+}
 
 pub spec fn is_between(booking: Booking, gift: Str, expense: Str) -> Bool {
   booking.gift == gift and booking.expense == expense

@@ -12,7 +12,10 @@ import ./rules
 
 part proofs/bookings
 
-pub fn is_closed(expense: Expense, closing_day: Date) -> Bool { expense.date <= closing_day }
+// A late bill stays open until the day when it was entered is closed too.
+pub fn is_closed(expense: Expense, closing_day: Date) -> Bool {
+  expense.date <= closing_day and (expense.entry_day else expense.date) <= closing_day
+}
 
 // Returns a plan in progress that has just the booked payments.
 pub fn enter(books: Books, closing_day: Date, booked: [Booking]) -> Funding fails BookingProblem {

@@ -32,7 +32,15 @@ pub data Gift {
 }
 
 // A cost that has to be funded.
-pub data Expense { id: Text, purpose: Text, date: Date, amount: Cents }
+pub data Expense {
+  id: Text,
+  purpose: Text,
+  date: Date,
+  amount: Cents,
+  // The day when it was entered in the books. If that's after its date, the bill is late, and stays
+  // open until its entry day is closed. A gift's first and last days still go by `date`.
+  entry_day: Date? = none,
+}
 
 // Why the input was refused. A case names the record that needs correcting.
 pub type Problem =

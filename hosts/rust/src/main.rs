@@ -95,7 +95,7 @@ fn gift(id: &str, purpose: &str, cents: i64) -> Gift {
 }
 
 fn expense(id: &str, purpose: &str, date: TimeDate, cents: i64) -> Expense {
-    Expense { id: id.into(), purpose: purpose.into(), date, amount: cents }
+    Expense { id: id.into(), purpose: purpose.into(), date, amount: cents, entry_day: None }
 }
 
 fn booking(gift: &str, expense: &str, cents: i64) -> Booking {

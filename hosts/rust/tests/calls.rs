@@ -14,7 +14,7 @@ fn gift(amount: i64) -> Gift {
 
 fn expense(amount: i64) -> Expense {
     let date = TimeDate { year: 2026, month: 2, day: 28 };
-    Expense { id: "Slates".into(), purpose: "roof".into(), date, amount }
+    Expense { id: "Slates".into(), purpose: "roof".into(), date, amount, entry_day: None }
 }
 
 /// Returns the message of a call that has to be rejected before it starts.
@@ -123,6 +123,30 @@ fn a_negative_payment_or_a_closing_day_that_does_not_exist_is_rejected() {
         let Err(stet::Error::Call(error)) = outcome else { panic!("expected a rejection") };
         assert_eq!(error.kind, stet::ErrorKind::InvalidArgument);
         assert!(error.to_string().contains(message));
+    }
+}
+
+#[test]
+fn an_entry_day_crosses_exactly() {
+    let march = |day| TimeDate { year: 2026, month: 3, day };
+    let late = [Expense { entry_day: Some(march(6)), ..expense(3) }];
+    let general = [5, 6].map(|day| {
+        close_books(&roof(), &[gift(5)], &late, &march(day), &[]).unwrap().plan.general_total
+    });
+    assert_eq!(general, [0, 3]);
+}
+
+#[test]
+fn both_calls_reject_an_entry_day_that_does_not_exist() {
+    // One would be late, and the other ahead of time.
+    for (month, day) in [(2, 30), (1, 32)] {
+        let bill = Expense { entry_day: Some(TimeDate { year: 2026, month, day }), ..expense(1) };
+        assert!(rejection(gift(1), bill.clone()).contains("expenses[0].entry_day"));
+
+        let outcome = close_books(&roof(), &[gift(1)], &[bill], &expense(1).date, &[]);
+        let Err(stet::Error::Call(error)) = outcome else { panic!("expected a rejection") };
+        assert_eq!(error.kind, stet::ErrorKind::InvalidArgument);
+        assert!(error.to_string().contains("expenses[0].entry_day"));
     }
 }
 

@@ -16,7 +16,7 @@ pub fn gift(id: i64, purpose: i64, amount: i64) -> Gift {
 }
 
 pub fn expense(id: i64, purpose: i64, on: i64, amount: i64) -> Expense {
-    Expense { id: id.to_string(), purpose: purpose.to_string(), date: day(on), amount }
+    Expense::with_defaults(id.to_string(), purpose.to_string(), day(on), amount)
 }
 
 pub struct Dice(pub u64);
