@@ -6,13 +6,16 @@ import time { Date }
 import ./giftplan { close_books }
 import ./model { Year, checked_spending, limit, random_year }
 import ./plan { Closing, Plan }
-import ./records { Booking, Gift }
+import ./records { Booking, Expense, Gift }
 import ./samples { booking, day }
 
 // `booked` has a row for each gift, and a column for each expense.
 data Ledger { year: Year, closing_day: Date, booked: List<List<Int>> }
 
-fn Ledger.is_closed(self, e: Size) -> Bool { @year.expenses[e].date <= @closing_day }
+// The day that decides which month an expense is closed with.
+fn day_in_books(expense: Expense) -> Date { max(expense.date, expense.entry_day else expense.date) }
+
+fn Ledger.is_closed(self, e: Size) -> Bool { day_in_books(@year.expenses[e]) <= @closing_day }
 
 // Lists the payments in a drawn order, along with some of zero.
 fn Ledger.close(self, edit rng: random.Rng) -> Closing {
@@ -36,7 +39,7 @@ fn random_ledger(edit rng: random.Rng, gift_count: Size, expense_count: Size, mo
   var booked = List.filled(gift_count, List.filled(expense_count, 0))
   for _ in 0..rng.below(3 * gift_count * expense_count) {
     (g, e) = (rng.below(gift_count), rng.below(expense_count))
-    if year.expenses[e].date > closing_day { continue }
+    if day_in_books(year.expenses[e]) > closing_day { continue }
     left = min(
       year.gifts[g].amount - booked[g].sum(),
       year.expenses[e].amount - booked.sum(row => row[e]),
@@ -120,6 +123,20 @@ test "booked corrections are accepted, and make the year as good as a fresh plan
     == spent_by_month(ledger.year.gifts, as_table(ledger.year.plan()))
   expect before.freed == before.plan.general_total - after.plan.general_total
   expect after.corrections == [] and after.freed == 0
+}
+
+test "an entry day changes nothing, unless it keeps its bill open" (seed: u64) {
+  var rng = random.new(seed)
+  (gift_count, expense_count) = (1 + rng.below(20), 1 + rng.below(60))
+  ledger = random_ledger(edit rng, gift_count, expense_count, 20)
+  var plain = copy ledger
+  for edit expense in plain.year.expenses {
+    if expense.entry_day is some(entered) and not expense.date <= ledger.closing_day < entered {
+      expense.entry_day = none
+    }
+  }
+
+  expect plain.close(edit rng) == ledger.close(edit rng)
 }
 
 // Tries every amount for each pair from this one on. Returns the least change to what's booked, of

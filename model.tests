@@ -50,12 +50,19 @@ pub fn random_year(edit rng: random.Rng, gift_count: Size, expense_count: Size, 
     })
   }
 
+  // Anything from none of the expenses to all have an entry day, on either side of their date.
+  entered = [0, 1, 5, 10][rng.below(4)]
   for at in 0..expense_count {
     year.expenses.push(Expense {
       id: "{at}",
       purpose: purposes[rng.below(count)].name,
       date: day(1 + rng.below(8), 14 + rng.below(3)),
       amount: rng.below(most + 1),
+      entry_day: if rng.below(10) < entered {
+        day(1 + rng.below(10), 14 + rng.below(3))
+      } else {
+        none
+      },
     })
   }
 
@@ -251,4 +258,12 @@ test "the order of the purposes and expenses doesn't change what a gift spends" 
   rng.shuffle(edit shuffled.expenses)
   rng.shuffle(edit shuffled.purposes)
   expect checked_spending(year, year.plan()) == checked_spending(shuffled, shuffled.plan())
+}
+
+test "entry days don't change a fresh plan" (seed: u64) {
+  var rng = random.new(seed)
+  year = random_year(edit rng, 20, 60, 20)
+  var plain = copy year
+  for edit expense in plain.expenses { expense.entry_day = none }
+  expect year.plan() == plain.plan()
 }
