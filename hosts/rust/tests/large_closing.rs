@@ -3,7 +3,7 @@
 mod years;
 
 use std::time::{Duration, Instant};
-use stet_giftplan::{allocate, close_books, Booking, Expense, Gift, Share};
+use stet_giftplan::{allocate, close_books, Booking, Expense, Gift, Share, TimeDate};
 use years::{day, expense, gift, mixed, purposes, Dice, DAYS};
 
 const GIFTS: i64 = 200;
@@ -22,7 +22,8 @@ fn close_months(name: &str, gifts: &[Gift], expenses: &[Expense], months: &[i64]
     let mut slowest = Duration::ZERO;
     for &month in months {
         let closing_day = day(28 * month - 1);
-        let closed: Vec<_> = expenses.iter().filter(|e| e.date.month <= month).cloned().collect();
+        let is_closed = |e: &&Expense| e.date.max(e.entry_day.unwrap_or(e.date)) <= closing_day;
+        let closed: Vec<_> = expenses.iter().filter(is_closed).cloned().collect();
         for booked in [vec![], planned_alone(gifts, &closed), scattered(gifts, &closed)] {
             let start = Instant::now();
             let year = close_books(&purposes, gifts, expenses, &closing_day, &booked).unwrap();
@@ -110,12 +111,31 @@ fn stairs(spare: i64) -> (Vec<Gift>, Vec<Expense>) {
     (gifts.collect(), expenses)
 }
 
+/// Enters one bill in so many on the same day of a later month, up to `months` later.
+fn enter_late(expenses: &mut [Expense], one_in: usize, months: i64) {
+    let mut dice = Dice(7);
+    for expense in expenses.iter_mut().step_by(one_in) {
+        let month = expense.date.month + dice.below(months);
+        let (year, month) = (2026 + month / 12, 1 + month % 12);
+        expense.entry_day = Some(TimeDate { year, month, ..expense.date });
+    }
+}
+
 #[test]
 fn a_large_church_is_closed_through_any_month_within_two_seconds() {
     let every_month: Vec<_> = (1..=12).collect();
     for (name, longest) in [("long gifts", DAYS), ("short gifts", 30)] {
         let (gifts, expenses) = mixed(GIFTS, EXPENSES, longest);
         close_months(name, &gifts, &expenses, &every_month, TIME_LIMIT);
+    }
+}
+
+#[test]
+fn late_bills_leave_open_expenses_among_the_closed_ones() {
+    for (one_in, months) in [(10, 2), (2, 12)] {
+        let (gifts, mut expenses) = mixed(GIFTS, EXPENSES, DAYS);
+        enter_late(&mut expenses, one_in, months);
+        close_months(&format!("one in {one_in} late"), &gifts, &expenses, &[1, 6, 12], TIME_LIMIT);
     }
 }
 
