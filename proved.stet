@@ -1,4 +1,4 @@
-// What's proved of two calls together.
+// What follows from the claims of `close_books`, for one call or for two together.
 
 import time { Date }
 import ./booking_rules {
@@ -93,5 +93,23 @@ pub proof fn corrections_can_be_booked(
     }
 
     best_needs_none(purposes, gifts, expenses, closing_day, after.plan, after.corrections)
+  }
+}
+
+// A bill that's entered after the closing day is never counted as closed, whatever its date. So no
+// payment toward it is accepted, and it's in no correction.
+pub proof fn later_entry_stays_open(
+  purposes: [Purpose],
+  gifts: [Gift],
+  expenses: [Expense],
+  closing_day: Date,
+  booked: [Booking],
+  bill: Expense,
+) {
+  require expenses.has(bill), bill.entry_day is some(entered) and entered > closing_day
+  claim not is_closed(bill, closing_day)
+  claim if close_books(purposes, gifts, expenses, closing_day, booked) returns year {
+    (every booking in booked { booking.expense != bill.id })
+      and every correction in year.corrections { correction.expense != bill.id }
   }
 }
