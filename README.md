@@ -93,13 +93,15 @@ for correction in &year.corrections {
 println!("They would free {}", year.freed); // 2012
 ```
 
-- An expense dated on or before the closing day is closed. It's funded by just its booked payments,
-  and the rest of it by general funds. The others are planned from what's left of each gift.
+- An expense dated on or before the closing day is closed, unless it was entered after that day. It's
+  funded by just its booked payments, and the rest of it by general funds. The others are planned
+  from what's left of each gift.
 - `year.plan` covers the whole year. A gift's unspent money has `lapsed` if its last day is on or
   before the closing day.
 - `year.corrections` are the fewest cents to add to booked payments, or take off them, that would make
   the year as good as a fresh plan. They aren't in `year.plan`. They may free nothing, and only save
-  a gift from expiring. They may spend money that has lapsed, on expenses within its dates.
+  a gift from expiring. They may spend money that has lapsed, on expenses within its dates. If some
+  went back to its donor, pass a smaller gift.
 - Book all of the corrections or none, since a part of the list may be refused or do harm. Add each to
   its pair's payment, as a pair can't be booked twice.
 - A refusal is `stet::Error::Failed(CloseBooksFailure)`, which holds a `Problem` as above or a
@@ -113,6 +115,30 @@ as tangled as we could make them in about a second. The call plans the year twic
 where `allocate` is. If nearly all 200 gifts each pay under 1% of nearly every expense, it can take
 1.5 s, and over 3 s on a busy machine. Its memory grows with the pairs of a gift and an expense that
 it may pay. A year of 2,000 and 50,000 takes 4 to 12 s, and up to 3 GB if every gift may pay them all.
+
+## Enter a late bill
+If a bill arrives after its month is closed, give it an `entry_day`. It stays open until that day is
+closed, so you aren't told to correct a month that you've already reported.
+
+```rust
+// This time the bill for April's tents wasn't entered until May 6, so nothing is booked for it.
+let may_6 = TimeDate { year: 2026, month: 5, day: 6 };
+let late = [Expense { entry_day: Some(may_6), ..expenses[0].clone() }];
+let year = close_books(&purposes, &gifts, &late, &april, &[])?;
+
+println!("The grant pays {}", year.plan.gifts[0].spent); // 32012
+println!("{} of that is on closed expenses", year.gifts[0].spent_on_closed); // 0
+println!("There are {} corrections", year.corrections.len()); // 0
+```
+
+- Until its entry day is closed, a late bill is planned with the other open expenses. No correction
+  names it, and a payment toward it is refused. Book its payments with the month when it was entered.
+- A gift's first and last days still go by the bill's own `date`. A gift that ends on June 30 may pay
+  a June bill that's entered in July, and one that starts on July 1 may not.
+- What a gift is planned to pay toward a late bill isn't `lapsed`. So entering one may take back money
+  that an earlier closing said had lapsed.
+- An entry day on or before the expense's date changes nothing, and `allocate` ignores entry days.
+  Both calls give `InvalidArgument` for one that doesn't exist.
 
 ## What's proved, and what's tested
 **These are proved of `allocate`, for every input.** input_rules.stet and rules.stet have their
@@ -137,6 +163,8 @@ closing_rules.stet have their exact wording.
   rules above for gifts, reports and expenses.
 - No plan that keeps those rules and your closed payments uses less general money, or spends more of
   the gifts that expire by any day.
+- A bill that's entered after the closing day is never counted as closed, and no payment toward it is
+  accepted. proved.stet has that wording.
 - Each gift's `spent_on_closed` is what you booked from it, and its `lapsed` is as described above.
 - Checking the payments and making the plan always end, and never panic.
 
@@ -146,7 +174,7 @@ The search for the corrections isn't proved. If it went wrong you'd get `Aborted
   `freed`, and leave nothing to correct. proved.stet has that wording.
 - No list of fewer cents would make the year as good.
 - They name only closed expenses, with no pair twice and none of zero, in the order of your expenses
-  and then of your gifts.
+  and then of your gifts. So they never name a bill that's entered after the closing day.
 
 **Where the proofs stop.** They begin once your arguments have crossed from Rust, and end before the
 result crosses back. They suppose that memory doesn't run out, and that Stet's standard library does
@@ -159,6 +187,7 @@ what it says. They show that a call ends, but not how soon.
   formula for 7, and a textbook maximum flow for up to 60.
 - That a gift pays its earliest expenses first, when nothing needs rearranging.
 - That `close_books` plans the open expenses just as `allocate` would on their own, ties included.
+- That an entry day changes no answer at all, ties included, unless it keeps its bill open.
 - That the search for corrections always ends with a list that passes its check, and the same one in
   whatever order the payments are passed. Its size is also compared with every possible plan for 3
   gifts, and with a textbook minimum-cost flow for up to 26.
@@ -172,7 +201,7 @@ what it says. They show that a call ends, but not how soon.
 | File | What it has |
 |-|-|
 | giftplan.stet | `allocate`, `close_books` and their claims |
-| proved.stet | What's proved of booking the corrections and closing again |
+| proved.stet | What's proved of late bills, and of booking the corrections and closing again |
 | input_rules.stet, rules.stet, booking_rules.stet, closing_rules.stet | The terms that those claims use |
 | records.stet, plan.stet | What's passed in, and what comes back |
 | books.stet, purpose_tree.stet, bookings.stet | The checks on input |
