@@ -118,7 +118,8 @@ it may pay. A year of 2,000 and 50,000 takes 4 to 12 s, and up to 3 GB if every 
 
 ## Enter a late bill
 If a bill arrives after its month is closed, give it an `entry_day`. It stays open until that day is
-closed, so you aren't told to correct a month that you've already reported.
+closed, so you aren't told to add it to a month that you've already reported. You may still be told
+to change that month's other payments, if that frees a gift to pay the late bill.
 
 ```rust
 // This time the bill for April's tents wasn't entered until May 6, so nothing is booked for it.
@@ -141,8 +142,10 @@ println!("There are {} corrections", year.corrections.len()); // 0
   Both calls give `InvalidArgument` for one that doesn't exist.
 
 ## What's proved, and what's tested
-**These are proved of `allocate`, for every input.** input_rules.stet and rules.stet have their
-exact wording.
+Both calls first reject a negative amount, a share outside 0 to 1 or a date that doesn't exist. That
+step is only tested, and the proofs cover every input that passes it.
+
+**These are proved of `allocate`.** input_rules.stet and rules.stet have their exact wording.
 - Every call ends with a plan or a `Problem`. It never panics or loops forever.
 - You get a plan just when your records fit together: no name or id is listed twice, each purpose
   that's named is listed, none is a part of itself, no gift ends before it starts, and the expenses
@@ -155,36 +158,40 @@ exact wording.
 - No plan that keeps those rules uses less general money.
 - Whatever day you pick, no such plan spends more of the gifts that expire by then.
 
-**These are proved of `close_books`, for every call that returns or refuses.** booking_rules.stet and
-closing_rules.stet have their exact wording.
-- You get an answer just when your records fit together and your payments have none of the faults
-  above. A refusal is true of the records that it names.
+**These are proved of `close_books`.** booking_rules.stet and closing_rules.stet have their exact
+wording.
+- You're refused just when your records don't fit together, or your payments have a fault that's
+  listed under "Close a month". A refusal is true of the records that it names.
 - Each gift pays just what you booked toward each closed expense. The whole year's plan keeps the
   rules above for gifts, reports and expenses.
 - No plan that keeps those rules and your closed payments uses less general money, or spends more of
   the gifts that expire by any day.
 - A bill that's entered after the closing day is never counted as closed, and no payment toward it is
   accepted. proved.stet has that wording.
-- Each gift's `spent_on_closed` is what you booked from it, and its `lapsed` is as described above.
-- Checking the payments and making the plan always end, and never panic.
+- Each gift's `spent_on_closed` is what you booked from it. Its `lapsed` is all of its `unspent` if its
+  last day is on or before the closing day, and otherwise zero.
+- Checking the payments and making the plan always end, and never panic. That the whole call does is
+  only tested, since the search for corrections isn't proved. If that went wrong, you'd get `Aborted`
+  and no plan, or the call might never end.
 
-**These are checked on every call of `close_books`,** by a check that's proved to pass no wrong list.
-The search for the corrections isn't proved. If it went wrong you'd get `Aborted`, and no plan.
-- Once all booked, the corrections are accepted, make the year as good as a fresh plan, free just
-  `freed`, and leave nothing to correct. proved.stet has that wording.
-- No list of fewer cents would make the year as good.
+**The corrections are checked on every call,** by a check that's proved to pass no list that breaks
+these rules.
+- If you book them all and close through the same day again, they're accepted, general funds pay
+  exactly `freed` less, and nothing is left to correct. proved.stet has that wording.
+- The year is then as good as a fresh plan: it uses as little general money, and spends as much of the
+  gifts that expire by any day. Its payments may differ from those that `allocate` gives.
+- No list of fewer cents would make the year as good, counting those added and those taken off.
 - They name only closed expenses, with no pair twice and none of zero, in the order of your expenses
   and then of your gifts. So they never name a bill that's entered after the closing day.
 
 **Where the proofs stop.** They begin once your arguments have crossed from Rust, and end before the
 result crosses back. They suppose that memory doesn't run out, and that Stet's standard library does
-what it says. They show that a call ends, but not how soon.
+what it says. They say nothing of how long a call takes.
 
 **These are only tested:**
-- Which of two gifts that expire together is used first. The gifts are proved to be sorted as
-  NOTES.md says, but that each then spends all that the earlier ones leave possible is only compared
-  with three models, on random trees of up to 26 purposes: every possible plan for 3 gifts, a min-cut
-  formula for 7, and a textbook maximum flow for up to 60.
+- That among gifts that expire together, the one whose purpose is deeper in the tree is used first,
+  and then the one that's listed first. Sorting them that way is proved. What each then spends is
+  compared with three slow models, on random years of up to 60 gifts.
 - That a gift pays its earliest expenses first, when nothing needs rearranging.
 - That `close_books` plans the open expenses just as `allocate` would on their own, ties included.
 - That an entry day changes no answer at all, ties included, unless it keeps its bill open.
