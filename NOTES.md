@@ -1,13 +1,7 @@
 # Notes
 
 ## Open questions about the spec
-- **Do a gift's dates go by a late bill's entry day?** No, by its own date, though the ticket says to
-  "treat a late bill as an expense of its entry day". Otherwise a gift that starts on February 1 would
-  pay a January bill that was entered in February, against rule 1. And one that ends on June 30
-  couldn't pay a June bill that was entered in July, as a fresh plan does, against rules 5 and 10. So
-  closing June may plan money from a gift that has just expired, and doesn't count that as lapsed.
-- **Does a late bill lose its turn when a gift can't pay everything?** No. Open expenses are still
-  planned just as `allocate` would plan them, so "earliest first" goes by a bill's own date too.
+None.
 
 ## Rules that must always hold
 1. My gift is spent only on my purpose or a part of it, and only on costs within my dates.
@@ -49,6 +43,7 @@
 - `allocate` plans afresh, so adding an expense may change which gift pays for an earlier one.
 - A bill is late if its entry day is after its date. Any other entry day changes nothing, and
   `allocate` ignores them all, but both calls refuse one that doesn't exist.
+- A late bill keeps its own date, both for a gift's first and last days and for "earliest first".
 - An expense is closed once its date, and its entry day if it has one, are on or before the closing
   day. General funds pay whatever wasn't booked for it, even if a gift could have.
 - The other expenses are planned from what's left of each gift, just as `allocate` would plan them.
