@@ -51,7 +51,8 @@ fn main() -> Result<(), Box<dyn std::error::Error>> {
 }
 ```
 
-- Amounts are in cents. A gift's `amount` is what there is to spend, so next year pass its `unspent`.
+- Amounts are in cents. A gift's `amount` is what there is to spend in this year's records. "Start a
+  new year" says what to carry forward.
 - A gift may pay for its purpose and any part of it, for expenses dated from `first_day` to
   `last_day`, both included. Its `share` is the most that it pays of each expense, rounded down.
 - Pass each grant as one gift, even if it came in installments. Shares add up, so two gifts that
@@ -134,12 +135,46 @@ println!("There are {} corrections", year.corrections.len()); // 0
 
 - Until its entry day is closed, a late bill is planned with the other open expenses. No correction
   names it, and a payment toward it is refused. Book its payments with the month when it was entered.
+  If that's in the next year, the bill belongs in that year's records alone.
 - A gift's first and last days still go by the bill's own `date`. A gift that ends on June 30 may pay
   a June bill that's entered in July, and one that starts on July 1 may not.
 - What a gift is planned to pay toward a late bill isn't `lapsed`. So entering one may take back money
   that an earlier closing said had lapsed.
 - An entry day on or before the expense's date changes nothing, and `allocate` ignores entry days.
   Both calls give `InvalidArgument` for one that doesn't exist.
+
+## Start a new year
+No call sees two years, so none can notice a bill that's charged in both. Keep to this rule.
+
+**A bill is in just one year's records: the year of its entry day if it's late, and otherwise of its
+date.** It keeps its own date. Carry forward each gift's `unspent` from a closing with no open expense,
+since an open one's planned payments are already off that figure. Include the expired gifts that the
+church still holds, as they may yet pay a late bill. A gift keeps its days and its share.
+
+Here a $1,000 grant pays half of youth expenses until December 31, 2026. The bus was $200 in May. The
+tents were $640.25 on December 20, but weren't entered until January 8, so they're in 2027's records.
+
+```rust
+let date = |year, month, day| TimeDate { year, month, day };
+let grant = Gift { last_day: Some(date(2026, 12, 31)), ..gifts[0].clone() };
+let from_grant = |bill: &Expense, amount| {
+    [Booking { gift: grant.id.clone(), expense: bill.id.clone(), amount }]
+};
+
+// The records of 2026 have just the bus, so closing December leaves nothing open.
+let bus = Expense::with_defaults("Bus".into(), "youth".into(), date(2026, 5, 1), 200_00);
+let booked = from_grant(&bus, 100_00);
+let old = close_books(&purposes, &[grant.clone()], &[bus], &date(2026, 12, 31), &booked)?;
+println!("Carry forward {}", old.plan.gifts[0].unspent); // 90000, though it has all lapsed
+
+// The records of 2027 have what's left of the grant, and the tents with their own date.
+let carried = Gift { amount: old.plan.gifts[0].unspent, ..grant.clone() };
+let entry_day = Some(date(2027, 1, 8));
+let tents = Expense { date: date(2026, 12, 20), entry_day, ..expenses[0].clone() };
+let booked = from_grant(&tents, 320_12);
+let new = close_books(&purposes, &[carried], &[tents], &date(2027, 1, 31), &booked)?;
+println!("The grant has {} left", new.plan.gifts[0].unspent); // 57988
+```
 
 ## What's proved, and what's tested
 Both calls first reject a negative amount, a share outside 0 to 1 or a date that doesn't exist. That

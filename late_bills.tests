@@ -131,3 +131,21 @@ test "a late bill keeps its turn among the open expenses" {
   year = close_books(church, [gift("Roof", "roof", 200_00)], expenses, day(1, 31), [])
   expect year.plan.general == [200_00, 0]
 }
+
+test "a December bill that's entered in January is charged once, in the new year's records" {
+  half = Share { numerator: 1, denominator: 2 }
+  grant = Gift { ..gift("Grant", "youth", 1_000_00), share: half, last_day: day(12, 31) }
+  bus = expense("Bus", "youth", 200_00, day(5, 1))
+  old_year = close_books(church, [grant], [bus], day(12, 31), [booking("Grant", "Bus", 100_00)])
+  expect old_year.plan.gifts[0].unspent == 900_00 and old_year.gifts[0].lapsed == 900_00
+
+  carried = [Gift { ..grant, amount: old_year.plan.gifts[0].unspent }]
+  entry_day = Date.of(2027, 1, 8) else never
+  tents = [Expense { ..expense("Tents", "youth", 640_25, day(12, 20)), entry_day }]
+  expect payments(close_books(church, carried, tents, day(12, 31), []).plan) == [[(0, 320_12)]]
+
+  booked = [booking("Grant", "Tents", 320_12)]
+  january = close_books(church, carried, tents, entry_day.with_day(31), booked)
+  expect january.plan.gifts[0].unspent == 579_88 and january.gifts[0].lapsed == 579_88
+  expect january.plan.general_total == 320_13 and advice(january) == ([], 0)
+}
