@@ -1,4 +1,4 @@
-import ./giftplan { close_books }
+import ./giftplan { allocate, close_books }
 import ./records { Booking, Expense, Gift, Share }
 import ./samples { booking, church, day, expense, gift, slates_and_pump, works_and_roof }
 
@@ -44,6 +44,67 @@ test "a gift that expires is corrected in, though that frees nothing" {
   expenses = [expense("Hall", "youth", 400_00, day(3, 30))]
   expect advice_on(gifts, expenses, day(3, each(30, 31)), [booking("Fund", "Hall", 400_00)])
     == ([("Fund", "Hall", -300_00), ("Camp", "Hall", 300_00)], 0)
+}
+
+fn camp_and_club() -> List<Gift> {
+  [
+    Gift { ..gift("Camp", "youth", 300_00), last_day: day(3, 31) },
+    Gift { ..gift("Club", "youth", 300_00), last_day: day(4, 30) },
+  ]
+}
+
+test "no correction only changes whose money lapses" {
+  hall = [expense("Hall", "youth", 300_00, day(3, 30))]
+  booked = [booking("Club", "Hall", 300_00)]
+  year = close_books(church, camp_and_club(), hall, each(day(4, 30), day(5, 31)), booked)
+  expect year.gifts.map(standing => standing.lapsed) == [300_00, 0]
+  expect year.corrections == [] and year.freed == 0
+}
+
+test "a gift that has expired still goes before one that has a day left" {
+  hall = [expense("Hall", "youth", 300_00, day(3, 30))]
+  expect advice_on(camp_and_club(), hall, day(4, 29), [booking("Club", "Hall", 300_00)])
+    == ([("Camp", "Hall", 300_00), ("Club", "Hall", -300_00)], 0)
+  expect allocate(church, camp_and_club(), hall).gifts.map(report => report.spent) == [300_00, 0]
+}
+
+test "an expired gift takes over from general funds, and not from another expired gift" {
+  hall = [expense("Hall", "youth", 500_00, day(3, 30))]
+  booked = [booking("Club", "Hall", 300_00)]
+  year = close_books(church, camp_and_club(), hall, day(5, 31), booked)
+  expect year.plan.general_total == 200_00
+  expect advice_on(camp_and_club(), hall, day(5, 31), booked)
+    == ([("Camp", "Hall", 200_00)], 200_00)
+}
+
+test "an expired gift makes way for another, by just enough that less lapses in all" {
+  gifts = camp_and_club() + [gift("Fund", "youth", 500_00)]
+  expenses = [
+    expense("Hall", "youth", 300_00, day(3, 30)),
+    expense("Bus", "youth", 100_00, day(4, 10)),
+  ]
+
+  booked = [booking("Club", "Hall", 300_00), booking("Fund", "Bus", 100_00)]
+  expect advice_on(gifts, expenses, day(5, 31), booked)
+    == (
+      [
+        ("Camp", "Hall", 100_00),
+        ("Club", "Hall", -100_00),
+        ("Club", "Bus", 100_00),
+        ("Fund", "Bus", -100_00),
+      ],
+      0,
+    )
+
+  rebooked = [
+    booking("Camp", "Hall", 100_00),
+    booking("Club", "Hall", 200_00),
+    booking("Club", "Bus", 100_00),
+  ]
+
+  year = close_books(church, gifts, expenses, day(5, 31), rebooked)
+  expect year.gifts.map(standing => standing.lapsed) == [200_00, 0, 0]
+  expect year.corrections == [] and year.freed == 0
 }
 
 test "the order among gifts that expire together is no reason to correct" {
