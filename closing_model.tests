@@ -59,14 +59,18 @@ fn as_table(plan: Plan) -> List<List<Int>> {
   })
 }
 
-// A drawn gift expires on the 15th of a month up to November, if at all.
-fn expiry_month(gift: Gift) -> Int { gift.last_day?.month else 12 }
+// A drawn gift expires on the 15th of a month up to November, if at all. Those that have expired by
+// the closing day all count as expiring in month 0.
+fn Ledger.expiry_month(self, gift: Gift) -> Int {
+  last = gift.last_day else return 12
+  if last <= @closing_day { 0 } else { last.month }
+}
 
 // What's spent of the gifts that have expired by each month. The last is of all the gifts.
-fn spent_by_month(gifts: [Gift], paid: [List<Int>]) -> List<Int> {
-  var totals = List.filled(12, 0)
-  for g, gift in gifts {
-    for month in expiry_month(gift)..=12 { totals[month - 1] += paid[g].sum() }
+fn Ledger.spent_by_month(self, paid: [List<Int>]) -> List<Int> {
+  var totals = List.filled(13, 0)
+  for g, gift in @year.gifts {
+    for month in @expiry_month(gift)..=12 { totals[month] += paid[g].sum() }
   }
 
   totals
@@ -119,10 +123,14 @@ test "booked corrections are accepted, and make the year as good as a fresh plan
   }
 
   after = ledger.close(edit rng)
-  expect spent_by_month(ledger.year.gifts, as_table(after.plan))
-    == spent_by_month(ledger.year.gifts, as_table(ledger.year.plan()))
+  expect ledger.spent_by_month(as_table(after.plan))
+    == ledger.spent_by_month(as_table(ledger.year.plan()))
   expect before.freed == before.plan.general_total - after.plan.general_total
   expect after.corrections == [] and after.freed == 0
+
+  // There are corrections just when booking them gains something.
+  expect (before.corrections == [])
+    == (ledger.spent_by_month(as_table(before.plan)) == ledger.spent_by_month(as_table(after.plan)))
 }
 
 test "an entry day changes nothing, unless it keeps its bill open" (seed: u64) {
@@ -144,7 +152,7 @@ test "an entry day changes nothing, unless it keeps its bill open" (seed: u64) {
 fn least_change(ledger: Ledger, goal: [Int], pair: Int, edit paid: List<List<Int>>) -> Int? {
   year = ledger.year
   if pair == year.gifts.size * year.expenses.size {
-    for month, spent in spent_by_month(year.gifts, paid) {
+    for month, spent in ledger.spent_by_month(paid) {
       if spent < goal[month] { return none }
     }
 
@@ -169,7 +177,7 @@ test "in a tiny year, the corrections are the smallest of all that would do" (se
   var rng = random.new(seed)
   for _ in 0..5 {
     ledger = random_ledger(edit rng, 3, 3, 3)
-    goal = spent_by_month(ledger.year.gifts, as_table(ledger.year.plan()))
+    goal = ledger.spent_by_month(as_table(ledger.year.plan()))
     var paid = List.filled(3, List.filled(3, 0))
     expect least_change(ledger, goal, 0, edit paid) == size_of(ledger.close(edit rng))
   }
@@ -227,7 +235,7 @@ fn least_change_by_flow(ledger: Ledger) -> Int {
   end = first_expense + year.expenses.size
   var pipes = List<Pipe>()
   for g, gift in year.gifts {
-    add_pipe(edit pipes, 0, 1 + g, gift.amount, 1_000 * expiry_month(gift))
+    add_pipe(edit pipes, 0, 1 + g, gift.amount, 1_000 * ledger.expiry_month(gift))
     for e, expense in year.expenses {
       (booked, cost) = (ledger.booked[g][e], Int(ledger.is_closed(e)))
       add_pipe(edit pipes, 1 + g, first_expense + e, booked, -cost)

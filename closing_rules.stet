@@ -65,11 +65,17 @@ pub spec fn is_standing(
       == if gift.last_day is some(last) and last <= closing_day { report.unspent } else { 0 }
 }
 
-// It's as good as what `allocate` returns.
-pub spec fn is_best(purposes: [Purpose], gifts: [Gift], expenses: [Expense], plan: Plan) -> Bool {
+// It's as good as what `allocate` returns, counting gifts that have expired as expiring together.
+pub spec fn is_best(
+  purposes: [Purpose],
+  gifts: [Gift],
+  expenses: [Expense],
+  closing_day: Date,
+  plan: Plan,
+) -> Bool {
   rules.is_valid(purposes, gifts, expenses, plan)
     and rules.is_cheapest(purposes, gifts, expenses, plan)
-    and rules.favors_expiring(purposes, gifts, expenses, plan)
+    and rules.favors_expiring_as_of(purposes, gifts, expenses, closing_day, plan)
 }
 
 // Every cent that has to be added to a closed payment or taken off one, to get from one plan to the
@@ -134,7 +140,7 @@ pub spec fn make_best(
   freed: Int,
 ) -> Bool {
   any better: Plan {
-    is_best(purposes, gifts, expenses, better)
+    is_best(purposes, gifts, expenses, closing_day, better)
       and lead_to(gifts, expenses, closing_day, plan, corrections, better)
       and freed == plan.general_total - better.general_total
   }
@@ -154,7 +160,7 @@ pub spec fn are_smallest(
   corrections: [Correction],
 ) -> Bool {
   plan.gifts.size == gifts.size and every rival: Plan {
-    if is_best(purposes, gifts, expenses, rival) {
+    if is_best(purposes, gifts, expenses, closing_day, rival) {
       size_of(corrections) <= distance(expenses, closing_day, plan, rival)
     }
   }

@@ -50,7 +50,7 @@ pub fn smallest(
   corrections = differences(books, closing_day, current, better)
   proof list_is_the_change(books, closing_day, current, better, plan, corrected, corrections)
   prove every rival: Plan {
-    if is_best(books.tree.purposes, books.gifts, books.expenses, rival) {
+    if is_best(books.tree.purposes, books.gifts, books.expenses, closing_day, rival) {
       size_of(corrections) <= distance(books.expenses, closing_day, plan, rival)
     }
   } by {

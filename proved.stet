@@ -66,13 +66,24 @@ pub proof fn corrections_can_be_booked(
   claim can_be_booked(purposes, gifts, expenses, closing_day, rebooked)
 
   claim if close_books(purposes, gifts, expenses, closing_day, rebooked) returns after {
-    is_best(purposes, gifts, expenses, after.plan)
+    is_best(purposes, gifts, expenses, closing_day, after.plan)
       and after.plan.general_total == before.plan.general_total - before.freed
       and after.corrections.size == 0
   }
 
+  // A reported month is never reopened for nothing, as it would be just to change whose money
+  // lapses. Either general funds pay less, or more is spent of what expires by this day or a later
+  // one.
+  claim if close_books(purposes, gifts, expenses, closing_day, rebooked) returns after {
+    before.corrections.size == 0 or before.freed > 0 or any day: Date {
+      day >= closing_day
+        and rules.spent_of_expiring(gifts, after.plan, day)
+          > rules.spent_of_expiring(gifts, before.plan, day)
+    }
+  }
+
   prove every better: Plan {
-    if is_best(purposes, gifts, expenses, better)
+    if is_best(purposes, gifts, expenses, closing_day, better)
         and lead_to(gifts, expenses, closing_day, before.plan, before.corrections, better) {
       keeps_booked(gifts, expenses, closing_day, rebooked, better)
         and can_be_booked(purposes, gifts, expenses, closing_day, rebooked)
@@ -83,13 +94,13 @@ pub proof fn corrections_can_be_booked(
 
   if close_books(purposes, gifts, expenses, closing_day, rebooked) returns after {
     prove every better: Plan {
-      if is_best(purposes, gifts, expenses, better)
+      if is_best(purposes, gifts, expenses, closing_day, better)
           and keeps_booked(gifts, expenses, closing_day, rebooked, better) {
-        is_best(purposes, gifts, expenses, after.plan)
+        is_best(purposes, gifts, expenses, closing_day, after.plan)
           and after.plan.general_total == better.general_total
       }
     } by {
-      as_good_is_best(purposes, gifts, expenses, after.plan, better)
+      as_good_is_best(purposes, gifts, expenses, closing_day, after.plan, better)
     }
 
     best_needs_none(purposes, gifts, expenses, closing_day, after.plan, after.corrections)

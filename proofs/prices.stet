@@ -99,9 +99,9 @@ spec fn extra_by(gifts: [Gift], ours: Plan, rival: Plan, day: Int) -> Int {
 }
 
 // Two best plans spend the same by each gift's deadline.
-proof fn spend_alike(books: Books, ours: Plan, rival: Plan, g: Int) {
-  require is_best(books.tree.purposes, books.gifts, books.expenses, ours)
-  require is_best(books.tree.purposes, books.gifts, books.expenses, rival),
+proof fn spend_alike(books: Books, closing_day: Date, ours: Plan, rival: Plan, g: Int) {
+  require is_best(books.tree.purposes, books.gifts, books.expenses, closing_day, ours)
+  require is_best(books.tree.purposes, books.gifts, books.expenses, closing_day, rival),
     0 <= g < books.gifts.size
   claim extra_by(books.gifts, ours, rival, deadline(books.gifts[g])) == 0
 
@@ -372,8 +372,8 @@ pub proof fn no_rival_is_nearer(
 ) {
   require prices.fit(books, closing_day, current, better)
   require current.is_written_as(books, plan), better.is_written_as(books, ours)
-  require is_best(books.tree.purposes, books.gifts, books.expenses, ours)
-  require is_best(books.tree.purposes, books.gifts, books.expenses, rival)
+  require is_best(books.tree.purposes, books.gifts, books.expenses, closing_day, ours)
+  require is_best(books.tree.purposes, books.gifts, books.expenses, closing_day, rival)
   claim distance(books.expenses, closing_day, plan, ours)
     <= distance(books.expenses, closing_day, plan, rival)
 
@@ -381,7 +381,7 @@ pub proof fn no_rival_is_nearer(
   prove every g in 0..books.gifts.size {
     extra_by(books.gifts, ours, rival, deadline(books.gifts[g])) == 0
   } by {
-    spend_alike(books, ours, rival, g)
+    spend_alike(books, closing_day, ours, rival, g)
   }
 
   is_worth_nothing(prices, books.gifts, ours, rival, no_deadline)

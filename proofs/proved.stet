@@ -83,12 +83,15 @@ proof fn as_good_is_best(
   purposes: [Purpose],
   gifts: [Gift],
   expenses: [Expense],
+  closing_day: Date,
   plan: Plan,
   best: Plan,
 ) {
-  require rules.is_valid(purposes, gifts, expenses, plan), is_best(purposes, gifts, expenses, best)
+  require rules.is_valid(purposes, gifts, expenses, plan),
+    is_best(purposes, gifts, expenses, closing_day, best)
   require closing_rules.does_as_well(gifts, plan, best)
-  claim is_best(purposes, gifts, expenses, plan), plan.general_total == best.general_total
+  claim is_best(purposes, gifts, expenses, closing_day, plan),
+    plan.general_total == best.general_total
 }
 
 proof fn best_needs_none(
@@ -99,7 +102,7 @@ proof fn best_needs_none(
   plan: Plan,
   corrections: [Correction],
 ) {
-  require is_best(purposes, gifts, expenses, plan)
+  require is_best(purposes, gifts, expenses, closing_day, plan)
   require closing_rules.are_smallest(purposes, gifts, expenses, closing_day, plan, corrections)
   require closing_rules.are_tidy(gifts, expenses, closing_day, corrections)
   claim corrections.size == 0
