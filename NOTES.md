@@ -15,8 +15,9 @@ None.
 7. Records that fit together always get a plan. Others are refused, for a fault that they really have.
 8. A report lists each expense that its gift pays toward once, in order, and no payment of zero.
 9. A closed expense is funded exactly as I booked it, and rules 1 to 4 hold over the whole year.
-10. Once booked, the corrections are accepted and make my year as good as a fresh plan. No smaller
-    list would, counting every cent added and every cent taken off.
+10. Once booked, the corrections are accepted and make my year as good as a fresh plan, counting
+    gifts that have expired as expiring together. No smaller list would, counting every cent added
+    and every cent taken off.
 11. Corrections are only advice, and never alter the plan that they come with.
 12. A bill that I enter after the closing day is never counted as closed, and is never in a correction.
 13. With no late bills, every answer is the same as with no entry days.
@@ -49,8 +50,9 @@ None.
 - The other expenses are planned from what's left of each gift, just as `allocate` would plan them.
 - Corrections list each pair once at most and none of zero, in the order of the expenses and then of
   the gifts. The same records give the same list, in whatever order the payments were booked.
-- The order among gifts that expire together is never a reason to correct. Spending more of a gift
-  that expires sooner is, even if it frees no general money.
+- The order among gifts that expire together is never a reason to correct, and nor is the order among
+  those whose last day is on or before the closing day. Otherwise, spending more of a gift that
+  expires sooner is, even if it frees no general money.
 - A correction may spend money that has lapsed, on an expense within the gift's dates. If some went
   back to its donor, the caller passes a smaller gift.
 - A booked payment is refused if its gift or expense isn't listed, its expense isn't closed, its pair

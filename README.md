@@ -100,9 +100,12 @@ println!("They would free {}", year.freed); // 2012
 - `year.plan` covers the whole year. A gift's unspent money has `lapsed` if its last day is on or
   before the closing day.
 - `year.corrections` are the fewest cents to add to booked payments, or take off them, that would make
-  the year as good as a fresh plan. They aren't in `year.plan`. They may free nothing, and only save
-  a gift from expiring. They may spend money that has lapsed, on expenses within its dates. If some
-  went back to its donor, pass a smaller gift.
+  the year as good as a fresh plan. They aren't in `year.plan`. They may free nothing, and only spend
+  more of the gifts that expire sooner. They may spend money that has lapsed, on expenses within its
+  dates. If some went back to its donor, pass a smaller gift.
+- For corrections, all gifts whose last day is on or before the closing day count as expiring
+  together. So you're never told to correct just to change whose money lapses. One expired gift may
+  still have to make way for another, if that frees general money or lets less lapse in all.
 - Book all of the corrections or none, since a part of the list may be refused or do harm. Add each to
   its pair's payment, as a pair can't be booked twice.
 - A refusal is `stet::Error::Failed(CloseBooksFailure)`, which holds a `Problem` as above or a
@@ -214,7 +217,10 @@ these rules.
 - If you book them all and close through the same day again, they're accepted, general funds pay
   exactly `freed` less, and nothing is left to correct. proved.stet has that wording.
 - The year is then as good as a fresh plan: it uses as little general money, and spends as much of the
-  gifts that expire by any day. Its payments may differ from those that `allocate` gives.
+  gifts that expire by the closing day, and by each later day. Its payments may differ from those that
+  `allocate` gives.
+- If there are any, booking them frees general money, or spends more of the gifts that expire by the
+  closing day or by some later one.
 - No list of fewer cents would make the year as good, counting those added and those taken off.
 - They name only closed expenses, with no pair twice and none of zero, in the order of your expenses
   and then of your gifts. So they never name a bill that's entered after the closing day.

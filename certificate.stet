@@ -10,7 +10,7 @@ import time { Date }
 import ./audit
 import ./books { Books }
 import ./plan { GiftReport, Payment, Plan }
-import ./priority { deadline, no_deadline }
+import ./priority { deadline, deadline_as_of, no_deadline }
 import ./records { Cents, Expense, Gift, Purpose }
 import ./rules
 
@@ -22,9 +22,20 @@ pub data Certificate { gifts: List<Int>, expenses: List<Int> }
 
 pub const never_stuck = no_deadline + 1
 
+// No Date is earlier, so as of this one every gift has its own deadline.
+pub const earliest_date = Date { year: 0, month: 1, day: 1 }
+
+// Turns a best plan's certificate into one that fits every plan that's as good from today on.
+pub fn Certificate.as_of(self, today: Date) -> Certificate {
+  Certificate {
+    gifts: @gifts.map(stuck => max(stuck, today.day_number())),
+    expenses: @expenses.map(stuck => max(stuck, today.day_number())),
+  }
+}
+
 // What a search has to deliver.
 pub spec fn Certificate.fits(self, books: Books, plan: Plan) -> Bool {
-  fits_plan(books.tree.purposes, books.gifts, books.expenses, plan, self)
+  fits_plan(books.tree.purposes, books.gifts, books.expenses, earliest_date, plan, self)
     and every report in plan.gifts { rules.is_tidy(report) }
 }
 
@@ -40,6 +51,21 @@ pub fn Certificate.shows_best(self, books: Books, plan: Plan) -> Bool {
   claim result == @fits(books, plan)
   claim never panics
 
+  @shows_best_as_of(books, earliest_date, plan)
+}
+
+// The same, counting all of the gifts that have expired by today as expiring together.
+pub fn Certificate.shows_best_as_of(self, books: Books, today: Date, plan: Plan) -> Bool {
+  claim if result {
+    rules.is_cheapest(books.tree.purposes, books.gifts, books.expenses, plan)
+      and rules.favors_expiring_as_of(books.tree.purposes, books.gifts, books.expenses, today, plan)
+  }
+
+  claim result
+    == (fits_plan(books.tree.purposes, books.gifts, books.expenses, today, plan, self)
+      and every report in plan.gifts { rules.is_tidy(report) })
+  claim never panics
+
   if not audit.is_valid(books, plan) { return false }
   if @gifts.size != books.gifts.size or @expenses.size != books.expenses.size { return false }
   for e, cents in plan.general {
@@ -47,29 +73,30 @@ pub fn Certificate.shows_best(self, books: Books, plan: Plan) -> Bool {
   }
 
   for g, report in plan.gifts {
-    if not @fits_gift(books, g, report) { return false }
+    if not @fits_gift(books, today, g, report) { return false }
   }
 
-  proof no_plan_does_better(books.tree.purposes, books.gifts, books.expenses, plan, self)
+  proof no_plan_does_better(books.tree.purposes, books.gifts, books.expenses, today, plan, self)
   true
 }
 
-fn Certificate.fits_gift(self, books: Books, g: Size, report: GiftReport) -> Bool {
+fn Certificate.fits_gift(self, books: Books, today: Date, g: Size, report: GiftReport) -> Bool {
   require g < books.gifts.size, g < @gifts.size, @expenses.size == books.expenses.size
   proved require rules.honors_gift(books.tree.purposes, books.gifts[g], books.expenses, report)
   claim result == fits_report(
     books.tree.purposes,
     books.gifts[g],
     books.expenses,
+    today,
     report,
     @gifts[g],
     @expenses,
   )
   claim never panics
 
-  stuck = @gifts[g]
-  if report.unspent > 0 and stuck > deadline(books.gifts[g]) { return false }
-  if report.spent > 0 and stuck < deadline(books.gifts[g]) { return false }
+  (stuck, due) = (@gifts[g], deadline_as_of(books.gifts[g], today))
+  if report.unspent > 0 and stuck > due { return false }
+  if report.spent > 0 and stuck < due { return false }
 
   var paid = List<Cents>.filled(books.expenses.size, 0)
   if not audit.add_payments(edit paid, report) { return false }

@@ -25,3 +25,20 @@ test "only the best plan has a certificate" {
   // This needs no general money, but lets a cent of Bo's gift expire.
   expect not has_certificate(books, plan_of(books, [[(0, 2), (1, 7)], [(0, 8)]]))
 }
+
+test "once two gifts have expired, the order between them no longer counts" {
+  gifts = [
+    Gift { ..gift("bo", "roof", 10), last_day: day(3, 31) },
+    Gift { ..gift("cy", "roof", 10), last_day: day(4, 30) },
+  ]
+
+  books = Books(church, gifts, [expense("tar", "roof", 10)])
+  (march, april) = (day(3, 31).day_number(), day(4, 30).day_number())
+  stuck = Certificate { gifts: [march, april], expenses: [march] }
+  expect stuck.shows_best(books, plan_of(books, [[(0, 10)], []]))
+
+  (today, is_best) = each((day(4, 29), false), (day(4, 30), true), (day(5, 31), true))
+  expect stuck.as_of(today).shows_best_as_of(books, today, plan_of(books, [[], [(0, 10)]]))
+    == is_best
+  expect not stuck.as_of(today).shows_best_as_of(books, today, plan_of(books, [[], [(0, 9)]]))
+}

@@ -36,13 +36,15 @@ pub fn smallest(
   )
   claim are_tidy(books.gifts, books.expenses, closing_day, result.0)
 
-  (fresh, certificate) = search.best_plan(books)
+  // The order among gifts that have expired would only decide whose money lapses.
+  (fresh, stuck) = search.best_plan(books)
+  certificate = stuck.as_of(closing_day)
   (better, prices) = nearest.find(books, closing_day, current, fresh, certificate)
 
   // The search for `better` isn't proved, so the claims rest on these checks. A certificate that
   // fits one of the best plans fits them all.
   corrected = better.to_plan(books)
-  if not certificate.shows_best(books, corrected)
+  if not certificate.shows_best_as_of(books, closing_day, corrected)
       or not prices.show_nearest(books, closing_day, current, better) {
     panic("the search made corrections that break a rule")
   }

@@ -46,7 +46,8 @@ export fn allocate(purposes: [Purpose], gifts: [Gift], expenses: [Expense]) -> P
 // Plans a year whose expenses up to the closing day are already booked. Those are funded by just
 // their booked payments and general funds, and the others as `allocate` would from what's left.
 // A bill that was entered after the closing day is one of the others, whatever its date.
-// It also offers the smallest corrections that would make the year as good as a fresh plan.
+// It also offers the smallest corrections that would make the year as good as a fresh plan,
+// counting the gifts that have expired by the closing day as expiring together.
 // Pass each gift at its full amount, and all of the year's expenses.
 export fn close_books(
   purposes: [Purpose],

@@ -1,13 +1,14 @@
 // Finds, among the plans that are as good as a fresh one, the nearest to what's booked.
 //
 // A plan is that good just when it spends as much as the fresh one does of the gifts with each
-// deadline. So money flows from a node for each deadline, through its gifts and their expenses, to
-// one node for all that's funded. The flow starts as the current plan, with each deadline's surplus
-// being what it has yet to spend. Moving a cent costs 1 if it changes a booked payment, and
-// otherwise nothing.
+// deadline, where the closing day is the deadline of all that have expired. So money flows from a
+// node for each deadline, through its gifts and their expenses, to one node for all that's funded.
+// The flow starts as the current plan, with each deadline's surplus being what it has yet to spend.
+// Moving a cent costs 1 if it changes a booked payment, and otherwise nothing.
 //
-// The fresh plan's certificate fits every plan that's as good. So they all agree on what a gift
-// pays toward an expense that became stuck at another deadline, and only the rest is searched.
+// The fresh plan's certificate, as of the closing day, fits every plan that's as good. So they all
+// agree on what a gift pays toward an expense that became stuck at another deadline, and only the
+// rest is searched.
 
 import time { Date }
 import ./bookings { is_closed }
@@ -18,12 +19,12 @@ import ./funding { Funding, share_of }
 import ./network { Network }
 import ./plan { Plan }
 import ./prices { Prices }
-import ./priority { deadline }
+import ./priority { deadline_as_of }
 import ./records { Cents, Gift }
 
 // The gifts' nodes come first, at their own positions, and then these in order. The expenses are
 // last so that each has its own links, and a set of its neighbors needs few bits.
-type Nodes { by_deadline: Map<Int, Size>, funded: Size, first_expense: Size }
+type Nodes { closing_day: Date, by_deadline: Map<Int, Size>, funded: Size, first_expense: Size }
 
 pub spec fn is_within_shares(books: Books, funding: Funding) -> Bool {
   funding.is_for(books) and every g in 0..books.gifts.size {
@@ -41,7 +42,7 @@ pub fn find(
   proved require is_within_shares(books, current)
   claim result.0.is_for(books)
 
-  nodes = Nodes(books)
+  nodes = Nodes(books, closing_day)
   tiers = stuck.gifts + nodes.by_deadline.keys() + [never_stuck] + stuck.expenses
   var network = Network(surpluses(books, nodes, current, fresh), tiers)
   link_all(edit network, books, nodes, closing_day, current)
@@ -77,20 +78,20 @@ fn pay(edit funding: Funding, g: Size, e: Size, amount: Cents) {
   funding.pay(g, e, amount)
 }
 
-fn Nodes.new(books: Books) -> Nodes {
+fn Nodes.new(books: Books, closing_day: Date) -> Nodes {
   var by_deadline = Map<Int, Size>()
   for gift in books.gifts {
-    if not by_deadline.has(deadline(gift)) {
-      by_deadline[deadline(gift)] = books.gifts.size + by_deadline.size
-    }
+    due = deadline_as_of(gift, closing_day)
+    if not by_deadline.has(due) { by_deadline[due] = books.gifts.size + by_deadline.size }
   }
 
   funded = books.gifts.size + by_deadline.size
-  Nodes { by_deadline, funded, first_expense: funded + 1 }
+  Nodes { closing_day, by_deadline, funded, first_expense: funded + 1 }
 }
 
 fn Nodes.deadline_of(self, gift: Gift) -> Size {
-  @by_deadline.get(deadline(gift)) else panic("every gift's deadline has a node")
+  @by_deadline.get(deadline_as_of(gift, @closing_day))
+    else panic("every gift's deadline has a node")
 }
 
 fn Nodes.prices(self, network: Network) -> Prices {

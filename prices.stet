@@ -6,6 +6,8 @@
 // corrections. Any plan that's as good spends the same for each deadline, so the moves that lead to
 // it go round in circles, where the price can't rise or fall in all. So they take nothing off the
 // corrections. In the terms of network flows, these are the potentials of a minimum-cost flow.
+//
+// Deadlines are as of the closing day, so all of the gifts that have expired share one.
 
 import time { Date }
 import ./audit
@@ -15,7 +17,7 @@ import ./certificate { books_balance, deadlines_are_dates, spent_by_expense, spe
 import ./closing_rules { cents_changed, distance, is_best }
 import ./funding { Funding, reports_agree }
 import ./plan { Plan }
-import ./priority { deadline, no_deadline }
+import ./priority { deadline_as_of, no_deadline }
 import ./records { Expense, Gift }
 import ./rules
 
@@ -37,9 +39,9 @@ pub fn Prices.show_nearest(
 
   if @gifts.size != books.gifts.size or @expenses.size != books.expenses.size { return false }
   for g, gift in books.gifts {
-    invariant every i in 0..g { @fit_gift(books.gifts[i], i, better.unspent[i]) }
+    invariant every i in 0..g { @fit_gift(closing_day, books.gifts[i], i, better.unspent[i]) }
 
-    due = @deadlines.get(deadline(gift)) else return false
+    due = @deadlines.get(deadline_as_of(gift, closing_day)) else return false
     if better.unspent[g] > 0 and @gifts[g] > due { return false }
     if better.unspent[g] < gift.amount and @gifts[g] < due { return false }
   }

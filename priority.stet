@@ -1,5 +1,6 @@
 // The order in which gifts are favored.
 
+import time { Date }
 import ./books { Books }
 import ./records { Gift }
 
@@ -10,6 +11,9 @@ pub const no_deadline = 3_000_000
 pub fn deadline(gift: Gift) -> Int {
   if gift.last_day is some(last) { last.day_number() } else { no_deadline }
 }
+
+// The same, but with all of the gifts that have expired counted as expiring today.
+pub fn deadline_as_of(gift: Gift, today: Date) -> Int { max(deadline(gift), today.day_number()) }
 
 // The gift that expires sooner goes first. In a tie the narrower purpose does, so that what's left
 // over is the money that's easier to use. After that the caller's order decides.

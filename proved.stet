@@ -104,6 +104,11 @@ pub proof fn corrections_can_be_booked(
     }
 
     best_needs_none(purposes, gifts, expenses, closing_day, after.plan, after.corrections)
+    if before.freed == 0 and before.corrections.size > 0 {
+      some_day_gains(
+        purposes, gifts, expenses, closing_day, before.plan, before.corrections, after.plan,
+      )
+    }
   }
 }
 

@@ -9,7 +9,7 @@
 // std's max_flow won't do here, since it has 32-bit capacities and can't carry on from a flow.
 
 import ./books { Books }
-import ./certificate { Certificate, fits_report, never_stuck }
+import ./certificate { Certificate, earliest_date, fits_report, never_stuck }
 import ./eligibility { Eligibility, is_eligible, lists_the_eligible }
 import ./floors { Floors, rising_keeps_floors }
 import ./funding { Funding, place_of, share_of }

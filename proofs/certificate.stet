@@ -7,13 +7,14 @@ pub spec fn fits_report(
   purposes: [Purpose],
   gift: Gift,
   expenses: [Expense],
+  today: Date,
   report: GiftReport,
   stuck: Int,
   expenses_stuck: [Int],
 ) -> Bool {
   expenses_stuck.size == expenses.size
-    and (report.unspent == 0 or stuck <= deadline(gift))
-    and (report.spent == 0 or stuck >= deadline(gift))
+    and (report.unspent == 0 or stuck <= deadline_as_of(gift, today))
+    and (report.spent == 0 or stuck >= deadline_as_of(gift, today))
     and (every e in 0..expenses.size { expenses_stuck[e] >= stuck or rules.paid(report, e) == 0 })
     and every e in 0..expenses.size {
       expenses_stuck[e] <= stuck
@@ -25,6 +26,7 @@ spec fn fits_plan(
   purposes: [Purpose],
   gifts: [Gift],
   expenses: [Expense],
+  today: Date,
   plan: Plan,
   stuck: Certificate,
 ) -> Bool {
@@ -33,7 +35,15 @@ spec fn fits_plan(
     and stuck.expenses.size == expenses.size
     and (every e in 0..expenses.size { plan.general[e] == 0 or stuck.expenses[e] >= never_stuck })
     and every g in 0..gifts.size {
-      fits_report(purposes, gifts[g], expenses, plan.gifts[g], stuck.gifts[g], stuck.expenses)
+      fits_report(
+        purposes,
+        gifts[g],
+        expenses,
+        today,
+        plan.gifts[g],
+        stuck.gifts[g],
+        stuck.expenses,
+      )
     }
 }
 
@@ -97,6 +107,7 @@ proof fn gain_is_inside(
   purposes: [Purpose],
   gift: Gift,
   expenses: [Expense],
+  today: Date,
   ours: GiftReport,
   theirs: GiftReport,
   stuck: Int,
@@ -105,7 +116,8 @@ proof fn gain_is_inside(
 ) {
   require rules.honors_gift(purposes, gift, expenses, ours)
   require rules.honors_gift(purposes, gift, expenses, theirs)
-  require fits_report(purposes, gift, expenses, ours, stuck, expenses_stuck)
+  require fits_report(purposes, gift, expenses, today, ours, stuck, expenses_stuck),
+    day >= today.day_number()
   claim spent_if_due(gift, theirs, day) - spent_if_due(gift, ours, day)
     <= paid_inside(theirs, expenses_stuck, day) - paid_inside(ours, expenses_stuck, day)
 
@@ -156,13 +168,14 @@ proof fn no_gain(
   purposes: [Purpose],
   gifts: [Gift],
   expenses: [Expense],
+  today: Date,
   plan: Plan,
   stuck: Certificate,
   rival: Plan,
   day: Int,
 ) {
-  require fits_plan(purposes, gifts, expenses, plan, stuck)
-  require rules.is_valid(purposes, gifts, expenses, rival), day <= no_deadline
+  require fits_plan(purposes, gifts, expenses, today, plan, stuck)
+  require rules.is_valid(purposes, gifts, expenses, rival), today.day_number() <= day <= no_deadline
   claim spent_when_due(gifts, rival, day) <= spent_when_due(gifts, plan, day)
 
   total_inside(expenses, plan, stuck.expenses, day)
@@ -178,6 +191,7 @@ proof fn no_gain(
       purposes,
       gifts[g],
       expenses,
+      today,
       plan.gifts[g],
       rival.gifts[g],
       stuck.gifts[g],
@@ -225,19 +239,20 @@ proof fn no_plan_does_better(
   purposes: [Purpose],
   gifts: [Gift],
   expenses: [Expense],
+  today: Date,
   plan: Plan,
   stuck: Certificate,
 ) {
-  require fits_plan(purposes, gifts, expenses, plan, stuck)
+  require fits_plan(purposes, gifts, expenses, today, plan, stuck)
   claim rules.is_cheapest(purposes, gifts, expenses, plan)
-  claim rules.favors_expiring(purposes, gifts, expenses, plan)
+  claim rules.favors_expiring_as_of(purposes, gifts, expenses, today, plan)
 
   prove every rival: Plan {
     if rules.is_valid(purposes, gifts, expenses, rival) {
       plan.general_total <= rival.general_total
     }
   } by {
-    no_gain(purposes, gifts, expenses, plan, stuck, rival, no_deadline)
+    no_gain(purposes, gifts, expenses, today, plan, stuck, rival, no_deadline)
     books_balance(purposes, gifts, expenses, plan)
     books_balance(purposes, gifts, expenses, rival)
   }
@@ -245,14 +260,18 @@ proof fn no_plan_does_better(
   prove every rival: Plan {
     if rules.is_valid(purposes, gifts, expenses, rival) {
       every day: Date {
-        rules.spent_of_expiring(gifts, rival, day) <= rules.spent_of_expiring(gifts, plan, day)
+        if day >= today {
+          rules.spent_of_expiring(gifts, rival, day) <= rules.spent_of_expiring(gifts, plan, day)
+        }
       }
     }
   } by {
     prove every day: Date {
-      rules.spent_of_expiring(gifts, rival, day) <= rules.spent_of_expiring(gifts, plan, day)
+      if day >= today {
+        rules.spent_of_expiring(gifts, rival, day) <= rules.spent_of_expiring(gifts, plan, day)
+      }
     } by {
-      no_gain(purposes, gifts, expenses, plan, stuck, rival, day.day_number())
+      no_gain(purposes, gifts, expenses, today, plan, stuck, rival, day.day_number())
 
       // Both sides of the comparison go from day numbers back to dates.
       deadlines_are_dates(gifts, plan, day)

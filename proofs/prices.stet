@@ -4,10 +4,10 @@ part of prices
 
 spec fn Prices.of_deadline(self, day: Int) -> Int { @deadlines.get(day) else 0 }
 
-spec fn Prices.fit_gift(self, gift: Gift, g: Int, unspent: Int) -> Bool {
+spec fn Prices.fit_gift(self, closing_day: Date, gift: Gift, g: Int, unspent: Int) -> Bool {
   0 <= g < @gifts.size
-    and (unspent == 0 or @gifts[g] <= @of_deadline(deadline(gift)))
-    and (unspent >= gift.amount or @gifts[g] >= @of_deadline(deadline(gift)))
+    and (unspent == 0 or @gifts[g] <= @of_deadline(deadline_as_of(gift, closing_day)))
+    and (unspent >= gift.amount or @gifts[g] >= @of_deadline(deadline_as_of(gift, closing_day)))
 }
 
 spec fn Prices.fit_payment(
@@ -57,7 +57,9 @@ pub spec fn Prices.fit(
   better.is_for(books)
     and @gifts.size == books.gifts.size
     and @expenses.size == books.expenses.size
-    and (every g in 0..books.gifts.size { @fit_gift(books.gifts[g], g, better.unspent[g]) })
+    and (every g in 0..books.gifts.size {
+      @fit_gift(closing_day, books.gifts[g], g, better.unspent[g])
+    })
     and every e in 0..books.expenses.size { @fit_expense(books, closing_day, current, better, e) }
 }
 
@@ -83,19 +85,29 @@ spec fn at_price(prices: [Int], at: Int, cents: Int) -> Int {
 }
 
 // The rival's extra spending of the gifts that expire by this day, at their deadlines' prices.
-spec fn worth_by(prices: Prices, gifts: [Gift], ours: Plan, rival: Plan, day: Int) -> Int {
+spec fn worth_by(
+  prices: Prices,
+  gifts: [Gift],
+  closing_day: Date,
+  ours: Plan,
+  rival: Plan,
+  day: Int,
+) -> Int {
   range_list(0, gifts.size).sum(g => {
-    if deadline(gifts[g]) <= day {
-      prices.of_deadline(deadline(gifts[g])) * extra_spent(ours, rival, g)
+    if deadline_as_of(gifts[g], closing_day) <= day {
+      prices.of_deadline(deadline_as_of(gifts[g], closing_day)) * extra_spent(ours, rival, g)
     } else {
       0
     }
   })
 }
 
-spec fn extra_by(gifts: [Gift], ours: Plan, rival: Plan, day: Int) -> Int {
-  range_list(0, gifts.size)
-    .sum(g => if deadline(gifts[g]) <= day { extra_spent(ours, rival, g) } else { 0 })
+spec fn extra_by(gifts: [Gift], closing_day: Date, ours: Plan, rival: Plan, day: Int) -> Int {
+  range_list(0, gifts.size).sum(g => if deadline_as_of(gifts[g], closing_day) <= day {
+    extra_spent(ours, rival, g)
+  } else {
+    0
+  })
 }
 
 // Two best plans spend the same by each gift's deadline.
@@ -103,12 +115,14 @@ proof fn spend_alike(books: Books, closing_day: Date, ours: Plan, rival: Plan, g
   require is_best(books.tree.purposes, books.gifts, books.expenses, closing_day, ours)
   require is_best(books.tree.purposes, books.gifts, books.expenses, closing_day, rival),
     0 <= g < books.gifts.size
-  claim extra_by(books.gifts, ours, rival, deadline(books.gifts[g])) == 0
+  claim extra_by(books.gifts, closing_day, ours, rival, deadline_as_of(books.gifts[g], closing_day))
+    == 0
 
-  due = deadline(books.gifts[g])
-  prove extra_by(books.gifts, ours, rival, due)
+  due = deadline_as_of(books.gifts[g], closing_day)
+  prove extra_by(books.gifts, closing_day, ours, rival, due)
     == spent_when_due(books.gifts, rival, due) - spent_when_due(books.gifts, ours, due)
-  if books.gifts[g].last_day is some(day) {
+  if books.gifts[g].last_day is some(last) {
+    day = if last < closing_day { closing_day } else { last }
     deadlines_are_dates(books.gifts, ours, day)
     deadlines_are_dates(books.gifts, rival, day)
   } else {
@@ -119,16 +133,28 @@ proof fn spend_alike(books: Books, closing_day: Date, ours: Plan, rival: Plan, g
 }
 
 // So the rival's extra spending is worth nothing at the deadlines' prices, one day after another.
-proof fn is_worth_nothing(prices: Prices, gifts: [Gift], ours: Plan, rival: Plan, day: Int) {
-  require every g in 0..gifts.size { extra_by(gifts, ours, rival, deadline(gifts[g])) == 0 }
-  claim extra_by(gifts, ours, rival, day) == 0, worth_by(prices, gifts, ours, rival, day) == 0
+proof fn is_worth_nothing(
+  prices: Prices,
+  gifts: [Gift],
+  closing_day: Date,
+  ours: Plan,
+  rival: Plan,
+  day: Int,
+) {
+  require every g in 0..gifts.size {
+    extra_by(gifts, closing_day, ours, rival, deadline_as_of(gifts[g], closing_day)) == 0
+  }
+
+  claim extra_by(gifts, closing_day, ours, rival, day) == 0,
+    worth_by(prices, gifts, closing_day, ours, rival, day) == 0
   decreases max(day + no_deadline, 0)
 
   if day > -no_deadline {
-    is_worth_nothing(prices, gifts, ours, rival, day - 1)
-    one_more_day(prices, gifts, ours, rival, day, gifts.size)
-    if every g in 0..gifts.size { deadline(gifts[g]) != day } {
-      prove extra_by(gifts, ours, rival, day) == extra_by(gifts, ours, rival, day - 1)
+    is_worth_nothing(prices, gifts, closing_day, ours, rival, day - 1)
+    one_more_day(prices, gifts, closing_day, ours, rival, day, gifts.size)
+    if every g in 0..gifts.size { deadline_as_of(gifts[g], closing_day) != day } {
+      prove extra_by(gifts, closing_day, ours, rival, day)
+        == extra_by(gifts, closing_day, ours, rival, day - 1)
     }
   }
 }
@@ -136,31 +162,41 @@ proof fn is_worth_nothing(prices: Prices, gifts: [Gift], ours: Plan, rival: Plan
 proof fn one_more_day(
   prices: Prices,
   gifts: [Gift],
+  closing_day: Date,
   ours: Plan,
   rival: Plan,
   day: Int,
   count: Int,
 ) {
   require count == gifts.size
-  claim worth_by(prices, gifts, ours, rival, day) - worth_by(prices, gifts, ours, rival, day - 1)
-    == prices.of_deadline(day)
-      * (extra_by(gifts, ours, rival, day) - extra_by(gifts, ours, rival, day - 1))
+  claim worth_by(prices, gifts, closing_day, ours, rival, day)
+      - worth_by(prices, gifts, closing_day, ours, rival, day - 1)
+    == prices.of_deadline(day) * (
+      extra_by(gifts, closing_day, ours, rival, day)
+        - extra_by(gifts, closing_day, ours, rival, day - 1)
+    )
 
   sum_scaled(
     range_list(0, count),
     prices.of_deadline(day),
-    g => if deadline(gifts[g]) == day { extra_spent(ours, rival, g) } else { 0 },
-    g => if deadline(gifts[g]) == day {
+    g => if deadline_as_of(gifts[g], closing_day) == day { extra_spent(ours, rival, g) } else { 0 },
+    g => if deadline_as_of(gifts[g], closing_day) == day {
       prices.of_deadline(day) * extra_spent(ours, rival, g)
     } else {
       0
     },
   )
-  prove extra_by(gifts, ours, rival, day) - extra_by(gifts, ours, rival, day - 1)
-    == range_list(0, count)
-      .sum(g => if deadline(gifts[g]) == day { extra_spent(ours, rival, g) } else { 0 })
-  prove worth_by(prices, gifts, ours, rival, day) - worth_by(prices, gifts, ours, rival, day - 1)
-    == range_list(0, count).sum(g => if deadline(gifts[g]) == day {
+  prove extra_by(gifts, closing_day, ours, rival, day)
+      - extra_by(gifts, closing_day, ours, rival, day - 1)
+    == range_list(0, count).sum(g => if deadline_as_of(gifts[g], closing_day) == day {
+      extra_spent(ours, rival, g)
+    } else {
+      0
+    })
+
+  prove worth_by(prices, gifts, closing_day, ours, rival, day)
+      - worth_by(prices, gifts, closing_day, ours, rival, day - 1)
+    == range_list(0, count).sum(g => if deadline_as_of(gifts[g], closing_day) == day {
       prices.of_deadline(day) * extra_spent(ours, rival, g)
     } else {
       0
@@ -296,7 +332,7 @@ proof fn gift_gains(
     0 <= g < books.gifts.size
   claim range_list(0, books.expenses.size)
       .sum(e => at_price(prices.gifts, g, extra(ours, rival, g, e)))
-    <= prices.of_deadline(deadline(books.gifts[g])) * extra_spent(ours, rival, g)
+    <= prices.of_deadline(deadline_as_of(books.gifts[g], closing_day)) * extra_spent(ours, rival, g)
 
   expenses = range_list(0, books.expenses.size)
   sum_scaled(
@@ -308,9 +344,9 @@ proof fn gift_gains(
   spent_by_expense(books.tree.purposes, books.gifts[g], books.expenses, ours.gifts[g])
   spent_by_expense(books.tree.purposes, books.gifts[g], books.expenses, rival.gifts[g])
   prove expenses.sum(e => extra(ours, rival, g, e)) == extra_spent(ours, rival, g)
-  prove prices.fit_gift(books.gifts[g], g, ours.gifts[g].unspent)
+  prove prices.fit_gift(closing_day, books.gifts[g], g, ours.gifts[g].unspent)
   prove prices.gifts[g] * extra_spent(ours, rival, g)
-    <= prices.of_deadline(deadline(books.gifts[g])) * extra_spent(ours, rival, g)
+    <= prices.of_deadline(deadline_as_of(books.gifts[g], closing_day)) * extra_spent(ours, rival, g)
 }
 
 spec fn changed_toward(books: Books, closing_day: Date, from: Plan, to: Plan, e: Int) -> Int {
@@ -379,15 +415,17 @@ pub proof fn no_rival_is_nearer(
 
   (gifts, expenses) = (range_list(0, books.gifts.size), range_list(0, books.expenses.size))
   prove every g in 0..books.gifts.size {
-    extra_by(books.gifts, ours, rival, deadline(books.gifts[g])) == 0
+    extra_by(books.gifts, closing_day, ours, rival, deadline_as_of(books.gifts[g], closing_day))
+      == 0
   } by {
     spend_alike(books, closing_day, ours, rival, g)
   }
 
-  is_worth_nothing(prices, books.gifts, ours, rival, no_deadline)
+  is_worth_nothing(prices, books.gifts, closing_day, ours, rival, no_deadline)
   prove every g in 0..books.gifts.size {
     expenses.sum(e => at_price(prices.gifts, g, extra(ours, rival, g, e)))
-      <= prices.of_deadline(deadline(books.gifts[g])) * extra_spent(ours, rival, g)
+      <= prices.of_deadline(deadline_as_of(books.gifts[g], closing_day))
+        * extra_spent(ours, rival, g)
   } by {
     gift_gains(prices, books, closing_day, current, better, plan, ours, rival, g)
   }
@@ -400,7 +438,7 @@ pub proof fn no_rival_is_nearer(
     e => worth_toward(prices, ours, rival, e),
   )
   prove expenses.sum(e => worth_toward(prices, ours, rival, e))
-    <= worth_by(prices, books.gifts, ours, rival, no_deadline)
+    <= worth_by(prices, books.gifts, closing_day, ours, rival, no_deadline)
   prove every e in 0..books.expenses.size {
     changed_toward(books, closing_day, plan, ours, e)
       <= changed_toward(books, closing_day, plan, rival, e) + worth_toward(prices, ours, rival, e)

@@ -109,3 +109,28 @@ proof fn best_needs_none(
 
   prove distance(expenses, closing_day, plan, plan) == 0
 }
+
+// A plan that needs corrections, and is as cheap as a best one, has to fall short of it on some
+// day.
+proof fn some_day_gains(
+  purposes: [Purpose],
+  gifts: [Gift],
+  expenses: [Expense],
+  closing_day: Date,
+  plan: Plan,
+  corrections: [Correction],
+  best: Plan,
+) {
+  require rules.is_valid(purposes, gifts, expenses, plan), plan.general_total == best.general_total
+  require is_best(purposes, gifts, expenses, closing_day, best)
+  require closing_rules.are_smallest(purposes, gifts, expenses, closing_day, plan, corrections)
+  require closing_rules.are_tidy(gifts, expenses, closing_day, corrections), corrections.size > 0
+  claim any day: Date {
+    day >= closing_day
+      and rules.spent_of_expiring(gifts, best, day) > rules.spent_of_expiring(gifts, plan, day)
+  }
+
+  if is_best(purposes, gifts, expenses, closing_day, plan) {
+    best_needs_none(purposes, gifts, expenses, closing_day, plan, corrections)
+  }
+}

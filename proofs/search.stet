@@ -293,6 +293,7 @@ proof fn report_fits(search: Search, today: Int, plan: Plan, certificate: Certif
     books.tree.purposes,
     books.gifts[g],
     books.expenses,
+    earliest_date,
     plan.gifts[g],
     certificate.gifts[g],
     certificate.expenses,
@@ -338,6 +339,7 @@ proof fn ends_with_the_best(search: Search, today: Int, plan: Plan, certificate:
         books.tree.purposes,
         books.gifts[g],
         books.expenses,
+        earliest_date,
         plan.gifts[g],
         certificate.gifts[g],
         certificate.expenses,
