@@ -150,6 +150,65 @@ fn both_calls_reject_an_entry_day_that_does_not_exist() {
     }
 }
 
+/// The roof's gift ends in June, and the slates are from August 20 of this year.
+fn august_bill(year: i64) -> (Gift, Expense) {
+    let last_day = Some(TimeDate { year: 2026, month: 6, day: 30 });
+    let date = TimeDate { year, month: 8, day: 20 };
+    (Gift { last_day, ..gift(1_000_00) }, Expense { date, ..expense(600_00) })
+}
+
+/// Returns the message of a closing that has to be rejected before it starts.
+fn closing_rejection(gift: Gift, expense: Expense, closing_day: TimeDate) -> String {
+    match close_books(&roof(), &[gift], &[expense], &closing_day, &[]) {
+        Err(stet::Error::Call(error)) if error.kind == stet::ErrorKind::InvalidArgument => {
+            error.to_string()
+        }
+        other => panic!("expected a rejection, and got {other:?}"),
+    }
+}
+
+#[test]
+fn a_year_from_1000_on_is_taken_as_it_is_written() {
+    for (year, general) in [(2026, 600_00), (1000, 0), (9999, 600_00)] {
+        let (gift, bill) = august_bill(year);
+        assert_eq!(allocate(&roof(), &[gift], &[bill]).unwrap().general_total, general);
+    }
+
+    let day = TimeDate { year: 1000, month: 1, day: 1 };
+    let gifts = [Gift { first_day: Some(day), last_day: Some(day), ..gift(5) }];
+    let expenses = [Expense { date: day, entry_day: Some(day), ..expense(3) }];
+    assert_eq!(close_books(&roof(), &gifts, &expenses, &day, &[]).unwrap().freed, 3);
+}
+
+#[test]
+fn both_calls_reject_a_year_below_1000_and_say_where_it_is() {
+    let (gift, bill) = august_bill(2026);
+    for year in [0, 26, 999] {
+        let on = |month, day| TimeDate { year, month, day };
+        let starts = Gift { first_day: Some(on(1, 1)), ..gift.clone() };
+        let ends = Gift { last_day: Some(on(6, 30)), ..gift.clone() };
+        let entered = Expense { entry_day: Some(on(9, 1)), ..bill.clone() };
+        let says = |message: String, place| {
+            assert!(message.contains(place), "{message}");
+            assert!(message.contains("a year can't be below 1000"), "{message}");
+        };
+
+        for (gift, bill, place) in [
+            (gift.clone(), august_bill(year).1, "expenses[0].date"),
+            (starts, bill.clone(), "gifts[0].first_day"),
+            (ends, bill.clone(), "gifts[0].last_day"),
+            (gift.clone(), entered, "expenses[0].entry_day"),
+        ] {
+            says(rejection(gift.clone(), bill.clone()), place);
+            says(closing_rejection(gift, bill, expense(0).date), place);
+        }
+
+        for closing_day in [on(1, 31), on(12, 31)] {
+            says(closing_rejection(gift.clone(), bill.clone(), closing_day), "closing_day");
+        }
+    }
+}
+
 #[test]
 #[ignore = "needs the broken search that test/failed_check.sh builds"]
 fn a_plan_that_fails_the_check_aborts_just_that_call() {
