@@ -21,6 +21,7 @@ None.
 11. Corrections are only advice, and never alter the plan that they come with.
 12. A bill that I enter after the closing day is never counted as closed, and is never in a correction.
 13. With no late bills, every answer is the same as with no entry days.
+14. No date with a year below 1000 is ever accepted.
 
 ## Other rules that a user would notice
 - A share limits each expense, rounded down, and not their total. Different grants' shares add up.
@@ -36,7 +37,8 @@ None.
   quietly cost general money. There may be several purposes at the top.
 - Names and ids are compared exactly, including their case. A gift and an expense may share an id.
 - Amounts and shares of zero are accepted.
-- A year is from 0 to 9999, and is taken as it's written, so a gift that ends in 26 expired long ago.
+- A year is from 1000 to 9999. Any other is refused wherever it is, even in an entry day that would
+  change nothing.
 - A gift whose last day is before its first is refused, and so are expenses that add up to more than
   2^63 - 1 cents.
 - `unspent` includes money that has expired. Closing the books also says how much of it has lapsed:

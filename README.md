@@ -60,7 +60,10 @@ fn main() -> Result<(), Box<dyn std::error::Error>> {
 - `plan.gifts` and `plan.general` are in the order of your gifts and your expenses.
 - Records that don't fit together, such as an id that's listed twice or a purpose that isn't listed,
   give `stet::Error::Failed(Problem)`, which names the record. A negative amount, a share outside 0
-  to 1 or a date that doesn't exist gives `stet::Error::Call`, whose `kind` is `InvalidArgument`.
+  to 1, a date that doesn't exist or a year below 1000 gives `stet::Error::Call`, whose `kind` is
+  `InvalidArgument`. Its message says where that is, as in `expenses[0].date` or `closing_day`.
+- So a year that's typed as 26 is refused. Other mistyped years, such as 2062 or 1026 for 2026, can't
+  be noticed, and are taken as they're written.
 - Each plan is also checked before it's returned, and is proved always to pass. If a fault in the
   compiler or the machine made one fail, you'd get `stet::Error::Call` in its place, with the `kind`
   `Aborted` and the message "the search made a plan that breaks a rule". Your program carries on.
@@ -144,7 +147,7 @@ println!("There are {} corrections", year.corrections.len()); // 0
 - What a gift is planned to pay toward a late bill isn't `lapsed`. So entering one may take back money
   that an earlier closing said had lapsed.
 - An entry day on or before the expense's date changes nothing, and `allocate` ignores entry days.
-  Both calls give `InvalidArgument` for one that doesn't exist.
+  Both calls give `InvalidArgument` for one that doesn't exist, or whose year is below 1000.
 
 ## Start a new year
 No call sees two years, so none can notice a bill that's charged in both. Keep to this rule.
@@ -180,8 +183,9 @@ println!("The grant has {} left", new.plan.gifts[0].unspent); // 57988
 ```
 
 ## What's proved, and what's tested
-Both calls first reject a negative amount, a share outside 0 to 1 or a date that doesn't exist. That
-step is only tested, and the proofs cover every input that passes it.
+Both calls first reject a negative amount, a share outside 0 to 1, a date that doesn't exist or a year
+below 1000. That's checked on every call, by code that the compiler makes from the types in
+records.stet, and which is only tested. The proofs cover every input that passes it.
 
 **These are proved of `allocate`.** input_rules.stet and rules.stet have their exact wording.
 - Every call ends with a plan or a `Problem`. It never panics or loops forever.

@@ -1,6 +1,5 @@
 // Matches expenses to gifts that were given for particular purposes.
 
-import time { Date }
 import ./booking_rules
 import ./bookings
 import ./books { Books }
@@ -9,7 +8,7 @@ import ./closing_rules
 import ./corrections
 import ./input_rules
 import ./plan { Closing, Plan }
-import ./records { Booking, BookingProblem, Expense, Gift, Problem, Purpose }
+import ./records { Booking, BookingProblem, Day, Expense, Gift, Problem, Purpose }
 import ./rules
 import ./search
 
@@ -56,7 +55,7 @@ export fn close_books(
   purposes: [Purpose],
   gifts: [Gift],
   expenses: [Expense],
-  closing_day: Date,
+  closing_day: Day,
   booked: [Booking],
 ) -> Closing fails Problem | BookingProblem {
   // Records and payments are accepted just when they're sound, and a refusal names a real fault.

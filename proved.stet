@@ -9,7 +9,7 @@ import ./closing_rules { corrected_by, distance, is_best, keeps_booked, lead_to,
 import ./giftplan { close_books }
 import ./input_rules
 import ./plan { Closing, Correction, Plan }
-import ./records { Booking, Expense, Gift, Purpose }
+import ./records { Booking, Day, Expense, Gift, Purpose }
 import ./rules
 
 part proofs/proved
@@ -52,7 +52,7 @@ pub proof fn corrections_can_be_booked(
   purposes: [Purpose],
   gifts: [Gift],
   expenses: [Expense],
-  closing_day: Date,
+  closing_day: Day,
   booked: [Booking],
   before: Closing,
   rebooked: [Booking],
@@ -118,7 +118,7 @@ pub proof fn later_entry_stays_open(
   purposes: [Purpose],
   gifts: [Gift],
   expenses: [Expense],
-  closing_day: Date,
+  closing_day: Day,
   booked: [Booking],
   bill: Expense,
 ) {

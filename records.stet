@@ -5,6 +5,10 @@ import time { Date }
 // An amount of money.
 pub type Cents = Int where it >= 0, "an amount can't be negative"
 
+// A date that the caller passes. A year such as 26 was mistyped, and would come before any gift's
+// last day.
+pub type Day = Date where it.year >= 1000, "a year can't be below 1000"
+
 // Something that money can be given for, such as "roof", which is a part of "building".
 pub data Purpose {
   name: Text,
@@ -24,9 +28,9 @@ pub data Gift {
   // How much of it there is to spend.
   amount: Cents,
   // The date of the earliest expense that it may pay for, or none if there's no limit.
-  first_day: Date? = none,
+  first_day: Day? = none,
   // The date of the latest expense that it may pay for, or none if it never expires.
-  last_day: Date? = none,
+  last_day: Day? = none,
   // The most that it may pay of any one expense.
   share: Share = Share { numerator: 1, denominator: 1 },
 }
@@ -35,11 +39,11 @@ pub data Gift {
 pub data Expense {
   id: Text,
   purpose: Text,
-  date: Date,
+  date: Day,
   amount: Cents,
   // The day when it was entered in the books. If that's after its date, the bill is late, and stays
   // open until its entry day is closed. A gift's first and last days still go by `date`.
-  entry_day: Date? = none,
+  entry_day: Day? = none,
 }
 
 // Why the input was refused. A case names the record that needs correcting.
