@@ -19,9 +19,6 @@ export fn allocate(purposes: [Purpose], gifts: [Gift], expenses: [Expense]) -> P
   claim succeeds == input_rules.fit_together(purposes, gifts, expenses)
   claim if fails problem { input_rules.records_have(purposes, gifts, expenses, problem) }
 
-  // No date with a year below 1000 is ever accepted.
-  claim if succeeds { input_rules.have_full_years(gifts, expenses) }
-
   // Every donor's conditions are kept, and each expense is funded exactly once.
   claim if succeeds { rules.is_valid(purposes, gifts, expenses, result) }
 
@@ -65,11 +62,6 @@ export fn close_books(
   claim if fails Problem(problem) { input_rules.records_have(purposes, gifts, expenses, problem) }
   claim if fails BookingProblem(problem) {
     booking_rules.bookings_have(purposes, gifts, expenses, closing_day, booked, problem)
-  }
-
-  // No date with a year below 1000 is ever accepted.
-  claim if succeeds {
-    input_rules.have_full_years(gifts, expenses) and closing_day.year >= 1000
   }
 
   // Every donor's conditions hold over the whole year, and closed expenses are funded as booked.

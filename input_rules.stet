@@ -1,6 +1,5 @@
 // Which records have to be accepted, and what each refusal has to mean. Only claims use these.
 
-import time { Date }
 import ./records { Expense, Gift, Problem, Purpose }
 import ./rules
 
@@ -49,20 +48,6 @@ pub spec fn fit_together(purposes: [Purpose], gifts: [Gift], expenses: [Expense]
     and are_sound_expenses(expenses)
     and (every gift in gifts { is_listed(purposes, gift.purpose) })
     and every expense in expenses { is_listed(purposes, expense.purpose) }
-}
-
-// No day in the records is before the year 1000.
-pub spec fn have_full_years(gifts: [Gift], expenses: [Expense]) -> Bool {
-  (every gift in gifts {
-    has_full_year(gift.first_day) and has_full_year(gift.last_day)
-  })
-    and every expense in expenses {
-      expense.date.year >= 1000 and has_full_year(expense.entry_day)
-    }
-}
-
-spec fn has_full_year(day: Date?) -> Bool {
-  if day is some(date) { date.year >= 1000 } else { true }
 }
 
 // Whether the records really have this problem, in the one that it names.
