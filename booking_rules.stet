@@ -93,7 +93,7 @@ pub spec fn bookings_have(
     :not_closed(from, toward)
       | :outside_purpose(from, toward)
       | :outside_dates(from, toward)
-      | :above_share(from, toward) => any booking in booked {
+      | :above_share(from, toward, _) => any booking in booked {
         is_between(booking, from, toward) and any gift in gifts {
           gift.id == from and any expense in expenses {
             expense.id == toward
@@ -119,7 +119,14 @@ pub spec fn payment_has(
     :outside_dates(_, _) => cents > 0
       and ((gift.first_day is some(first) and expense.date < first)
         or (gift.last_day is some(last) and last < expense.date))
-    :above_share(_, _) => cents * gift.share.denominator > expense.amount * gift.share.numerator
+    // The figure is within the share, and neither one cent more nor the payment is.
+    :above_share(_, _, most) => is_within_share(gift, expense, most)
+      and not is_within_share(gift, expense, most + 1)
+      and not is_within_share(gift, expense, cents)
     else => false
   }
+}
+
+pub spec fn is_within_share(gift: Gift, expense: Expense, cents: Int) -> Bool {
+  cents * gift.share.denominator <= expense.amount * gift.share.numerator
 }

@@ -84,7 +84,7 @@ test "a payment may reach its share, rounded down, but not pass it" {
     [booking("Grant", "Tents", 320_13)],
     gifts,
     expenses,
-  ) fails :above_share("Grant", "Tents")
+  ) fails :above_share("Grant", "Tents", 320_12)
 }
 
 test "payments can't add up to more than their expense or their gift" {
@@ -117,7 +117,8 @@ test "each problem's message names the records, and says what's wrong" {
   expect "{BookingProblem.booked_twice("ann", "tar")}" == "{start} booked twice"
   expect "{BookingProblem.outside_purpose("ann", "tar")}" == "{start} outside the gift's purpose"
   expect "{BookingProblem.outside_dates("ann", "tar")}" == "{start} outside the gift's dates"
-  expect "{BookingProblem.above_share("ann", "tar")}" == "{start} above the gift's share"
+  expect "{BookingProblem.above_share("ann", "tar", 1_234_05)}"
+    == "{start} above the gift's share, which is at most $1234.05"
   expect "{BookingProblem.more_than_gift("ann")}"
     == `the payments from "ann" add up to more than the gift`
   expect "{BookingProblem.more_than_expense("tar")}"

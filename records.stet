@@ -88,7 +88,8 @@ pub type BookingProblem =
   | booked_twice(gift: Text, expense: Text)
   | outside_purpose(gift: Text, expense: Text)
   | outside_dates(gift: Text, expense: Text)
-  | above_share(gift: Text, expense: Text)
+  // `most` is the most that the gift's share lets it pay toward that expense.
+  | above_share(gift: Text, expense: Text, most: Cents)
   | more_than_gift(Text)
   | more_than_expense(Text)
 
@@ -102,7 +103,7 @@ BookingProblem is Shown {
       :booked_twice(gift, expense) => "{payment(gift, expense)} is booked twice"
       :outside_purpose(gift, expense) => "{payment(gift, expense)} is outside the gift's purpose"
       :outside_dates(gift, expense) => "{payment(gift, expense)} is outside the gift's dates"
-      :above_share(gift, expense) => "{payment(gift, expense)} is above the gift's share"
+      :above_share(gift, expense, _) => "{payment(gift, expense)} is above the gift's share"
       :more_than_gift(id) => "the payments from \"{id}\" add up to more than the gift"
       :more_than_expense(id) => "the payments toward \"{id}\" add up to more than the expense"
     }

@@ -114,6 +114,18 @@ fn a_closing_tells_a_fault_in_the_bookings_from_one_in_the_records() {
 }
 
 #[test]
+fn a_payment_above_its_share_is_refused_with_the_most_in_cents() {
+    let grant = [Gift { share: Share { numerator: 1, denominator: 2 }, ..gift(1_000_00) }];
+    let error = close(&grant, 600_25, 320_12).unwrap_err();
+    assert!(error.to_string().ends_with("above the gift's share, which is at most $300.12"));
+    let stet::Error::Failed(CloseBooksFailure::BookingProblem(problem)) = error else {
+        panic!("expected a fault in the bookings")
+    };
+    let (gift, expense) = ("Ann".into(), "Slates".into());
+    assert_eq!(problem, BookingProblem::AboveShare { gift, expense, most: 300_12 });
+}
+
+#[test]
 fn a_negative_payment_or_a_closing_day_that_does_not_exist_is_rejected() {
     let no_day = TimeDate { year: 2026, month: 2, day: 29 };
     for (outcome, message) in [
