@@ -22,6 +22,7 @@ None.
 12. A bill that I enter after the closing day is never counted as closed, and is never in a correction.
 13. With no late bills, every answer is the same as with no entry days.
 14. No date with a year below 1000 is ever accepted.
+15. The figure in a refusal is within the gift's share, and one cent more isn't.
 
 ## Other rules that a user would notice
 - A share limits each expense, rounded down, and not their total. Different grants' shares add up.
@@ -60,5 +61,6 @@ None.
 - A booked payment is refused if its gift or expense isn't listed, its expense isn't closed, its pair
   is booked twice, or it's outside its gift's purpose, dates or share. So are payments that add up to
   more than their gift or their expense. One that's more than its whole expense is refused for that,
-  and not for its share.
+  and not for its share, so it gets no figure.
+- The figure in a refusal goes by the share alone, whatever is left of the gift or the expense.
 - A payment of zero is excused from its gift's purpose, dates and share, and is refused for the rest.

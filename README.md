@@ -149,6 +149,36 @@ println!("There are {} corrections", year.corrections.len()); // 0
 - An entry day on or before the expense's date changes nothing, and `allocate` ignores entry days.
   Both calls give `InvalidArgument` for one that doesn't exist, or whose year is below 1000.
 
+## Take a refund off a closed expense
+A refund lowers what each gift may pay, so payments that you've already booked may be refused.
+
+1. Take the refund off the expense's `amount`. Don't enter it as an expense of its own.
+2. If the expense's booked payments now add up to more than it does, lower them until they don't.
+   Until then, you may be refused with `MoreThanExpense`, which has no figure.
+3. Close again. If you're refused with `AboveShare`, lower the payment that it names to its `most`.
+   That's the most cents that the gift's share lets it pay toward that expense, and the message has
+   it in dollars. You're told of one payment at a time, so repeat this until you're accepted.
+4. What you took off a payment is back in its gift. The corrections show any better use for it. If
+   you've already carried that year forward, carry each gift's new `unspent` forward instead.
+
+```rust
+use stet_giftplan::{stet, BookingProblem, CloseBooksFailure};
+
+// The grant was booked for $320.12 of the tents, and then $40 was refunded.
+let mut booked = [Booking { gift: "Youth grant".into(), expense: "Tents".into(), amount: 320_12 }];
+let refunded = [Expense { amount: 600_25, ..expenses[0].clone() }];
+let refusal = close_books(&purposes, &gifts, &refunded, &april, &booked).unwrap_err();
+println!("{refusal}"); // ... is above the gift's share, which is at most $300.12
+
+if let stet::Error::Failed(CloseBooksFailure::BookingProblem(problem)) = refusal {
+    if let BookingProblem::AboveShare { most, .. } = problem {
+        booked[0].amount = most; // 30012
+    }
+}
+let year = close_books(&purposes, &gifts, &refunded, &april, &booked)?;
+println!("General funds pay {}", year.plan.general_total); // 30013
+```
+
 ## Start a new year
 No call sees two years, so none can notice a bill that's charged in both. Keep to this rule.
 
@@ -204,6 +234,7 @@ records.stet, and which is only tested. The proofs cover every input that passes
 wording.
 - You're refused just when your records don't fit together, or your payments have a fault that's
   listed under "Close a month". A refusal is true of the records that it names.
+- The `most` in an `AboveShare` is within the gift's share of that expense, and one cent more isn't.
 - Each gift pays just what you booked toward each closed expense. The whole year's plan keeps the
   rules above for gifts, reports and expenses.
 - No plan that keeps those rules and your closed payments uses less general money, or spends more of
@@ -243,7 +274,8 @@ what it says. They say nothing of how long a call takes.
 - That the search for corrections always ends with a list that passes its check, and the same one in
   whatever order the payments are passed. Its size is also compared with every possible plan for 3
   gifts, and with a textbook minimum-cost flow for up to 26.
-- The wording of a `Problem`'s or a `BookingProblem`'s message.
+- That the steps for a refund always lead to a closing that's accepted.
+- The wording of a `Problem`'s or a `BookingProblem`'s message, including its figure in dollars.
 - How values and errors pass to and from Rust. That includes `InvalidArgument`, which is checked at
   run time, and `Aborted`, which test/failed_check.sh brings about with a broken search.
 - That very large years finish soon. Each one in the tests has 30 seconds to be planned. A closing of

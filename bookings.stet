@@ -91,7 +91,11 @@ fn check_payment(books: Books, funding: Funding, g: Size, e: Size, amount: Cents
   // This comes before the share, so that a gift which may pay the whole is never said to be above
   // it.
   if amount > funding.unfunded[e] { fail :more_than_expense(expense.id) }
-  if not audit.is_allowed(books, g, e, amount) { fail :above_share(gift.id, expense.id) }
+  if not audit.is_allowed(books, g, e, amount) {
+    most = expense.amount.mul_div(gift.share.numerator, gift.share.denominator, :floor) else never
+    fail :above_share(gift.id, expense.id, most)
+  }
+
   if amount > funding.unspent[g] { fail :more_than_gift(gift.id) }
 }
 

@@ -103,7 +103,8 @@ BookingProblem is Shown {
       :booked_twice(gift, expense) => "{payment(gift, expense)} is booked twice"
       :outside_purpose(gift, expense) => "{payment(gift, expense)} is outside the gift's purpose"
       :outside_dates(gift, expense) => "{payment(gift, expense)} is outside the gift's dates"
-      :above_share(gift, expense, _) => "{payment(gift, expense)} is above the gift's share"
+      :above_share(gift, expense, most) =>
+        "{payment(gift, expense)} is above the gift's share, which is at most {dollars(most)}"
       :more_than_gift(id) => "the payments from \"{id}\" add up to more than the gift"
       :more_than_expense(id) => "the payments toward \"{id}\" add up to more than the expense"
     }
@@ -111,3 +112,5 @@ BookingProblem is Shown {
 }
 
 fn payment(gift: Str, expense: Str) -> Text { "the payment from \"{gift}\" toward \"{expense}\"" }
+
+fn dollars(cents: Cents) -> Text { "${cents / 100}.{(cents % 100).zero_pad(2)}" }

@@ -42,17 +42,12 @@ test "the figure is exact for the largest amounts and shares" {
   ]) fails BookingProblem.above_share("ann", "dome", most - 1)
 }
 
-fn year_end_refusal(year: Year, booked: [Booking]) -> BookingProblem? {
-  _ = close_books(
-    year.purposes,
-    year.gifts,
-    year.expenses,
-    day(12, 31),
-    booked,
-  ) catch BookingProblem(problem) {
-    return problem
-  }
+fn close_year(year: Year, booked: [Booking]) -> Closing {
+  close_books(year.purposes, year.gifts, year.expenses, day(12, 31), booked)
+}
 
+fn year_end_refusal(year: Year, booked: [Booking]) -> BookingProblem? {
+  _ = close_year(year, booked) catch BookingProblem(problem) { return problem }
   none
 }
 
