@@ -68,10 +68,9 @@ fn main() -> Result<(), Box<dyn std::error::Error>> {
   compiler or the machine made one fail, you'd get `stet::Error::Call` in its place, with the `kind`
   `Aborted` and the message "the search made a plan that breaks a rule". Your program carries on.
 
-A year of 200 gifts and 5,000 expenses usually takes about 10 ms, and one of 2,000 and 50,000 about a
-second. The larger one takes about 5 s if it has a chain of hundreds of short gifts that each have to
-make way for the next. Such a chain costs more beside gifts with tiny shares, and can cost minutes if
-there are also hundreds of expenses so small that no gift's share of them comes to a cent.
+A year of up to 200 gifts and 5,000 expenses usually takes about 10 ms, and the hardest that we could
+make take under a second. No time is promised for more gifts or more expenses than that. Larger years
+can take minutes, and gigabytes of memory.
 
 ## Close a month
 `allocate` plans afresh, so it may change a month that you've already reported. `close_books` takes
@@ -117,11 +116,11 @@ println!("They would free {}", year.freed); // 2012
   gift or an expense that the payments add up to more than. A payment of zero breaks no donor's
   condition, and a negative one is an `InvalidArgument`.
 
-A year of 200 gifts and 5,000 expenses is usually closed in about 0.1 s, and one whose bookings are
-as tangled as we could make them in about a second. The call plans the year twice, so it's slowest
-where `allocate` is. If nearly all 200 gifts each pay under 1% of nearly every expense, it can take
-1.5 s, and over 3 s on a busy machine. Its memory grows with the pairs of a gift and an expense that
-it may pay. A year of 2,000 and 50,000 takes 4 to 12 s, and up to 3 GB if every gift may pay them all.
+A year of up to 200 gifts and 5,000 expenses is usually closed in about 0.1 s, and one whose bookings
+are as tangled as we could make them in about a second. If nearly all 200 gifts each pay under 1% of
+nearly every expense, it can take 1.5 s, and over 3 s on a busy machine. No time is promised for more
+gifts or more expenses than that. Larger years can take minutes and gigabytes, even ones that
+`allocate` plans quickly.
 
 ## Enter a late bill
 If a bill arrives after its month is closed, give it an `entry_day`. It stays open until that day is
@@ -278,8 +277,8 @@ what it says. They say nothing of how long a call takes.
 - The wording of a `Problem`'s or a `BookingProblem`'s message, including its figure in dollars.
 - How values and errors pass to and from Rust. That includes `InvalidArgument`, which is checked at
   run time, and `Aborted`, which test/failed_check.sh brings about with a broken search.
-- That very large years finish soon. Each one in the tests has 30 seconds to be planned. A closing of
-  200 gifts and 5,000 expenses has 2 seconds, or 5 to 10 if it's built to be hard.
+- That years of 200 gifts and 5,000 expenses finish soon. Each closing in the tests has 2 seconds, or
+  5 to 10 if it's built to be hard.
 
 ## Where things are
 | File | What it has |

@@ -22,8 +22,8 @@ fn close_months(name: &str, gifts: &[Gift], expenses: &[Expense], months: &[i64]
     let mut slowest = Duration::ZERO;
     for &month in months {
         let closing_day = day(28 * month - 1);
-        let is_closed = |e: &&Expense| e.date.max(e.entry_day.unwrap_or(e.date)) <= closing_day;
-        let closed: Vec<_> = expenses.iter().filter(is_closed).cloned().collect();
+        let closed: Vec<_> =
+            expenses.iter().filter(|e| is_closed(e, closing_day)).cloned().collect();
         for booked in [vec![], planned_alone(gifts, &closed), scattered(gifts, &closed)] {
             let start = Instant::now();
             let year = close_books(&purposes, gifts, expenses, &closing_day, &booked).unwrap();
@@ -34,6 +34,10 @@ fn close_months(name: &str, gifts: &[Gift], expenses: &[Expense], months: &[i64]
 
     println!("{name}: {slowest:.2?} at most");
     assert!(slowest < limit, "{name} took {slowest:.2?}");
+}
+
+fn is_closed(expense: &Expense, closing_day: TimeDate) -> bool {
+    expense.date.max(expense.entry_day.unwrap_or(expense.date)) <= closing_day
 }
 
 /// Books the best plan for the closed expenses, as if there were no others.
@@ -176,4 +180,29 @@ fn a_chain_of_gifts_beside_a_crowd() {
     gifts.push(Gift { last_day: Some(day(DAYS - 1)), ..gift(-1_000, 0, 500_00) });
     expenses.extend((0..GIFTS / 2).map(|on| expense(-1 - on, 2, on, 1_000_01)));
     close_months("a chain and a crowd", &gifts, &expenses, &[2, 12], HARD_LIMIT);
+}
+
+/// Each gift may pay its own day's expenses and the next day's, and is just enough for its own.
+#[test]
+fn two_day_gifts_with_half_of_the_bills_late_and_some_left_unbooked() {
+    let (mut gifts, mut expenses) = stairs(0);
+    for (on, gift) in (0..).zip(&mut gifts) {
+        gift.last_day = Some(day(on + 1));
+    }
+    enter_late(&mut expenses, 2, 12);
+
+    let mut slowest = Duration::ZERO;
+    for month in 1..=12 {
+        let closing_day = day(28 * month - 1);
+        let to_book = |e: &&Expense| is_closed(e, closing_day) && !e.id.ends_with('1');
+        let booked: Vec<_> = expenses.iter().filter(to_book).cloned().collect();
+        let booked = planned_alone(&gifts, &booked);
+        let start = Instant::now();
+        let year = close_books(&purposes(), &gifts, &expenses, &closing_day, &booked).unwrap();
+        slowest = slowest.max(start.elapsed());
+        assert_eq!(year.freed, year.plan.general_total);
+    }
+
+    println!("two-day gifts: {slowest:.2?} at most");
+    assert!(slowest < TIME_LIMIT, "two-day gifts took {slowest:.2?}");
 }
