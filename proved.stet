@@ -100,6 +100,7 @@ pub proof fn corrections_can_be_booked(
           and after.plan.general_total == better.general_total
       }
     } by {
+      // A plan that does as well as a best one is a best one too.
       as_good_is_best(purposes, gifts, expenses, closing_day, after.plan, better)
     }
 

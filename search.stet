@@ -234,7 +234,6 @@ fn Search.first_move(edit self, gift: Size, from: Size, limit: Size?) -> Size? {
   expenses = @eligibility.expenses(gift)
   var next = from
   while @floors.first_below(@eligibility, @heights, gift, next, limit) is some(at) {
-    invariant identical(self, Search { ..old self, floors: @floors }), from <= next <= listed.size
     decreases listed.size - next
 
     if @funding.room(@books, gift, expenses[at]) > 0 { return at }

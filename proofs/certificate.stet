@@ -180,8 +180,6 @@ proof fn no_gain(
 
   total_inside(expenses, plan, stuck.expenses, day)
   total_inside(expenses, rival, stuck.expenses, day)
-  prove rival.gifts.sum(report => paid_inside(report, stuck.expenses, day))
-    <= plan.gifts.sum(report => paid_inside(report, stuck.expenses, day))
   prove every g in 0..gifts.size {
     spent_if_due(gifts[g], rival.gifts[g], day) - spent_if_due(gifts[g], plan.gifts[g], day)
       <= paid_inside(rival.gifts[g], stuck.expenses, day)

@@ -152,10 +152,6 @@ proof fn is_worth_nothing(
   if day > -no_deadline {
     is_worth_nothing(prices, gifts, closing_day, ours, rival, day - 1)
     one_more_day(prices, gifts, closing_day, ours, rival, day, gifts.size)
-    if every g in 0..gifts.size { deadline_as_of(gifts[g], closing_day) != day } {
-      prove extra_by(gifts, closing_day, ours, rival, day)
-        == extra_by(gifts, closing_day, ours, rival, day - 1)
-    }
   }
 }
 
