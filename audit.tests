@@ -1,17 +1,9 @@
 import ./plan { Payment }
-import ./records { Gift, Share }
-import ./samples { church, day, expense, gift, plan_of }
+import ./records { Gift }
+import ./samples { church, day, expense, gift, grant, plan_of }
 
 test "a payment outside a gift's purpose, dates or share is caught" {
-  gifts = [
-    Gift {
-      ..gift("grant", "youth", 900),
-      first_day: day(3, 1),
-      last_day: day(3, 1),
-      share: Share { numerator: 1, denominator: 2 },
-    },
-  ]
-
+  gifts = [Gift { ..grant(900), first_day: day(3, 1), last_day: day(3, 1) }]
   expenses = [
     expense("bus", "camp", 101),
     expense("tar", "roof", 100),

@@ -1,5 +1,5 @@
-import ./records { Gift, Share }
-import ./samples { booking, church, day, expense, gift, slates_and_pump, works_and_roof }
+import ./records { Gift }
+import ./samples { booking, church, day, expense, gift, grant, slates_and_pump, works_and_roof }
 
 // Returns what's left of each gift.
 fn left_after(
@@ -74,9 +74,7 @@ test "a payment outside its gift's dates is refused, unless it's of zero" {
 }
 
 test "a payment may reach its share, rounded down, but not pass it" {
-  gifts = [
-    Gift { ..gift("Grant", "youth", 1_000_00), share: Share { numerator: 1, denominator: 2 } },
-  ]
+  gifts = [grant(1_000_00)]
   expenses = [expense("Tents", "youth", 640_25, day(4, 30))]
   expect left_after(day(4, 30), [booking("Grant", "Tents", 320_12)], gifts, expenses) == [679_88]
   expect left_after(

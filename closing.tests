@@ -1,11 +1,8 @@
 import ./giftplan { allocate, close_books }
 import ./plan { Closing }
-import ./records { Booking, BookingProblem, Problem, Share }
-import ./samples { booking, church, day, expense, gift, slates_and_pump, works_and_roof }
-
-// Returns what a gift pays, as (expense, amount).
-fn Closing.payments(self, at: Size) -> List<(Int, Int)> {
-  @plan.gifts[at].payments.map(payment => (Int(payment.expense), Int(payment.amount)))
+import ./records { Booking, BookingProblem, Problem }
+import ./samples {
+  booking, church, day, expense, gift, grant, payments, slates_and_pump, works_and_roof,
 }
 
 // Returns each gift's (spent on closed expenses, unspent, lapsed).
@@ -21,7 +18,7 @@ fn close_building(closing_day: Date, booked: [Booking]) -> Closing {
 
 test "a closed month stays as booked, though that costs general money" {
   year = close_building(day(1, 31), [booking("Works", "Slates", 1_000_00)])
-  expect year.payments(0) == [(0, 1_000_00)] and year.payments(1) == []
+  expect payments(year.plan) == [[(0, 1_000_00)], []]
   expect year.plan.general == [0, 600_00] and year.plan.general_total == 600_00
   expect year.gifts.map(standing => standing.id) == ["Works", "Roof"]
   expect year.totals() == [(1_000_00, 0, 0), (0, 1_000_00, 0)]
@@ -30,20 +27,20 @@ test "a closed month stays as booked, though that costs general money" {
 test "open expenses are planned from what's left of each gift" {
   booked = [booking("Roof", "Slates", 600_00), booking("Works", "Slates", 400_00)]
   year = close_building(day(1, 31), booked)
-  expect year.payments(0) == [(0, 400_00), (1, 600_00)] and year.plan.gifts[0].spent == 1_000_00
+  expect payments(year.plan)[0] == [(0, 400_00), (1, 600_00)]
+    and year.plan.gifts[0].spent == 1_000_00
   expect year.totals() == [(400_00, 0, 0), (600_00, 400_00, 0)]
   expect year.plan.general_total == 0
 }
 
 test "a report follows the order of the expenses, whether they're closed or open" {
-  half = Share { numerator: 1, denominator: 2 }
-  gifts = [Gift { ..gift("Grant", "youth", 1_000_00), share: half, last_day: day(6, 30) }]
+  gifts = [Gift { ..grant(1_000_00), last_day: day(6, 30) }]
   expenses = [
     expense("Bus", "youth", 200_00, day(5, 1)),
     expense("Tents", "youth", 640_25, day(4, 30)),
   ]
   year = close_books(church, gifts, expenses, day(4, 30), [booking("Grant", "Tents", 300_00)])
-  expect year.payments(0) == [(0, 100_00), (1, 300_00)]
+  expect payments(year.plan)[0] == [(0, 100_00), (1, 300_00)]
   expect year.plan.general == [100_00, 340_25]
 }
 
@@ -74,7 +71,7 @@ test "general funds pay what wasn't booked for a closed expense, even if a gift 
 test "with nothing closed, the plan is the one that allocate gives" {
   year = close_building(day(1, 9), [])
   expect year.plan == allocate(church, works_and_roof(), slates_and_pump())
-  expect year.payments(0) == [(0, 400_00), (1, 600_00)] and year.payments(1) == [(0, 600_00)]
+  expect payments(year.plan) == [[(0, 400_00), (1, 600_00)], [(0, 600_00)]]
 }
 
 test "with everything closed and nothing booked, general funds pay it all" {
@@ -86,7 +83,7 @@ test "with everything closed and nothing booked, general funds pay it all" {
 test "a payment of zero is in no report" {
   year = close_building(day(2, 28), [booking("Roof", "Pump", 0)])
   expect year == close_building(day(2, 28), [])
-  expect year.payments(1) == []
+  expect payments(year.plan)[1] == []
 }
 
 test "an empty year can be closed" {

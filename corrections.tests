@@ -1,39 +1,32 @@
 import ./giftplan { allocate, close_books }
-import ./records { Booking, Expense, Gift, Share }
-import ./samples { booking, church, day, expense, gift, slates_and_pump, works_and_roof }
-
-// Returns the corrections, as (gift, expense, change), and what they free.
-fn advice_on(
-  gifts: [Gift],
-  expenses: [Expense],
-  closing_day: Date,
-  booked: [Booking],
-) -> (List<(Text, Text, Int)>, Int) {
-  year = close_books(church, gifts, expenses, closing_day, booked)
-  (year.corrections.map(fix => (fix.gift, fix.expense, fix.change)), year.freed)
+import ./records { Expense, Gift }
+import ./samples {
+  advice, booking, church, day, expense, gift, grant, slates_and_pump, works_and_roof,
 }
 
 test "a booked payment makes way, by no more than an open expense needs" {
   booked = [booking("Works", "Slates", 1_000_00)]
-  expect advice_on(works_and_roof(), slates_and_pump(), day(1, 31), booked)
+  expect advice(close_books(church, works_and_roof(), slates_and_pump(), day(1, 31), booked))
     == ([("Works", "Slates", -600_00), ("Roof", "Slates", 600_00)], 600_00)
 }
 
 test "once the corrections are booked, there are no more" {
   booked = [booking("Roof", "Slates", 600_00), booking("Works", "Slates", 400_00)]
-  expect advice_on(works_and_roof(), slates_and_pump(), day(1, 31), booked) == ([], 0)
+  expect advice(close_books(church, works_and_roof(), slates_and_pump(), day(1, 31), booked))
+    == ([], 0)
 }
 
 test "a grant is corrected up to its share" {
-  half = Share { numerator: 1, denominator: 2 }
-  gifts = [Gift { ..gift("Grant", "youth", 1_000_00), share: half, last_day: day(6, 30) }]
+  gifts = [Gift { ..grant(1_000_00), last_day: day(6, 30) }]
   expenses = [
     expense("Bus", "youth", 200_00, day(5, 1)),
     expense("Tents", "youth", 640_25, day(4, 30)),
   ]
-  expect advice_on(gifts, expenses, day(4, 30), [booking("Grant", "Tents", 300_00)])
-    == ([("Grant", "Tents", 20_12)], 20_12)
-  expect advice_on(gifts, expenses, day(4, 30), [booking("Grant", "Tents", 320_12)]) == ([], 0)
+  short = close_books(church, gifts, expenses, day(4, 30), [booking("Grant", "Tents", 300_00)])
+  expect advice(short) == ([("Grant", "Tents", 20_12)], 20_12)
+
+  full = close_books(church, gifts, expenses, day(4, 30), [booking("Grant", "Tents", 320_12)])
+  expect advice(full) == ([], 0)
 }
 
 test "a gift that expires is corrected in, though that frees nothing" {
@@ -42,7 +35,8 @@ test "a gift that expires is corrected in, though that frees nothing" {
     Gift { ..gift("Camp", "youth", 300_00), last_day: day(3, 31) },
   ]
   expenses = [expense("Hall", "youth", 400_00, day(3, 30))]
-  expect advice_on(gifts, expenses, day(3, each(30, 31)), [booking("Fund", "Hall", 400_00)])
+  booked = [booking("Fund", "Hall", 400_00)]
+  expect advice(close_books(church, gifts, expenses, day(3, each(30, 31)), booked))
     == ([("Fund", "Hall", -300_00), ("Camp", "Hall", 300_00)], 0)
 }
 
@@ -63,7 +57,8 @@ test "no correction only changes whose money lapses" {
 
 test "a gift that has expired still goes before one that has a day left" {
   hall = [expense("Hall", "youth", 300_00, day(3, 30))]
-  expect advice_on(camp_and_club(), hall, day(4, 29), [booking("Club", "Hall", 300_00)])
+  booked = [booking("Club", "Hall", 300_00)]
+  expect advice(close_books(church, camp_and_club(), hall, day(4, 29), booked))
     == ([("Camp", "Hall", 300_00), ("Club", "Hall", -300_00)], 0)
   expect allocate(church, camp_and_club(), hall).gifts.map(report => report.spent) == [300_00, 0]
 }
@@ -73,8 +68,7 @@ test "an expired gift takes over from general funds, and not from another expire
   booked = [booking("Club", "Hall", 300_00)]
   year = close_books(church, camp_and_club(), hall, day(5, 31), booked)
   expect year.plan.general_total == 200_00
-  expect advice_on(camp_and_club(), hall, day(5, 31), booked)
-    == ([("Camp", "Hall", 200_00)], 200_00)
+  expect advice(year) == ([("Camp", "Hall", 200_00)], 200_00)
 }
 
 test "an expired gift makes way for another, by just enough that less lapses in all" {
@@ -85,7 +79,7 @@ test "an expired gift makes way for another, by just enough that less lapses in 
   ]
 
   booked = [booking("Club", "Hall", 300_00), booking("Fund", "Bus", 100_00)]
-  expect advice_on(gifts, expenses, day(5, 31), booked)
+  expect advice(close_books(church, gifts, expenses, day(5, 31), booked))
     == (
       [
         ("Camp", "Hall", 100_00),
@@ -111,11 +105,11 @@ test "the order among gifts that expire together is no reason to correct" {
   gifts = [gift("Works", "building", 500_00), gift("Roof", "roof", 500_00)]
   booked = [booking("Works", "Slates", 500_00)]
   var expenses: List<Expense> = [expense("Slates", "roof", 500_00, day(1, 10))]
-  expect advice_on(gifts, expenses, day(1, 31), booked) == ([], 0)
+  expect advice(close_books(church, gifts, expenses, day(1, 31), booked)) == ([], 0)
 
   expenses.push(expense("Gutters", "roof", 200_00, day(1, 20)))
   expenses.push(expense("Pump", "boiler", 100_00, day(2, 12)))
-  expect advice_on(gifts, expenses, day(1, 31), booked)
+  expect advice(close_books(church, gifts, expenses, day(1, 31), booked))
     == (
       [("Works", "Slates", -100_00), ("Roof", "Slates", 100_00), ("Roof", "Gutters", 200_00)],
       300_00,
@@ -123,8 +117,8 @@ test "the order among gifts that expire together is no reason to correct" {
 }
 
 test "with nothing booked, the corrections start every payment for a closed expense" {
-  expect advice_on(works_and_roof(), slates_and_pump(), day(1, 9), []) == ([], 0)
-  expect advice_on(works_and_roof(), slates_and_pump(), day(12, 31), [])
+  expect advice(close_books(church, works_and_roof(), slates_and_pump(), day(1, 9), [])) == ([], 0)
+  expect advice(close_books(church, works_and_roof(), slates_and_pump(), day(12, 31), []))
     == (
       [("Works", "Slates", 400_00), ("Roof", "Slates", 600_00), ("Works", "Pump", 600_00)],
       1_600_00,
@@ -141,15 +135,18 @@ test "a gift makes way on an open expense if it can, and on a closed one only if
 
   // Roof can't take over the flue, so Works has to leave the slates.
   booked = [booking("Works", "Slates", 5)]
-  expect advice_on(gifts, expenses, day(1, 31), booked)
+  expect advice(close_books(church, gifts, expenses, day(1, 31), booked))
     == ([("Works", "Slates", -5), ("Roof", "Slates", 5), ("Works", "Pump", 5)], 5)
 
   // Here it can leave an open expense, which changes nothing that's booked.
-  expect advice_on(
-    [Gift { ..gifts[0], last_day: day(6, 30) }, gifts[1]],
-    [expenses[0], expenses[1], Expense { ..expenses[2], purpose: "roof" }],
-    day(1, 31),
-    booked,
+  expect advice(
+    close_books(
+      church,
+      [Gift { ..gifts[0], last_day: day(6, 30) }, gifts[1]],
+      [expenses[0], expenses[1], Expense { ..expenses[2], purpose: "roof" }],
+      day(1, 31),
+      booked,
+    )
   ) == ([("Works", "Pump", 5)], 5)
 }
 
@@ -157,7 +154,8 @@ test "corrections may add up to more than an Int holds" {
   most = Int.max_value()
   gifts = [gift("ann", "roof", most), Gift { ..gift("bo", "roof", most), last_day: day(6, 30) }]
   expenses = [expense("dome", "roof", most)]
-  expect advice_on(gifts, expenses, day(12, 31), [booking("ann", "dome", most)])
+  expect advice(close_books(church, gifts, expenses, day(12, 31), [booking("ann", "dome", most)]))
     == ([("ann", "dome", -most), ("bo", "dome", most)], 0)
-  expect advice_on(gifts, expenses, day(12, 31), []) == ([("bo", "dome", most)], most)
+  expect advice(close_books(church, gifts, expenses, day(12, 31), []))
+    == ([("bo", "dome", most)], most)
 }

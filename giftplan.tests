@@ -1,16 +1,9 @@
 import time { Date }
 import ./plan { GiftReport, Payment }
 import ./records { Share }
-import ./samples { church, day, expense, gift }
-
-const half = Share { numerator: 1, denominator: 2 }
+import ./samples { church, day, expense, gift, grant, payments }
 
 fn Plan.spent(self) -> List<Int> { @gifts.map(report => report.spent) }
-
-// Returns what a gift pays, as (expense, amount).
-fn Plan.payments(self, at: Size) -> List<(Int, Int)> {
-  @gifts[at].payments.map(payment => (Int(payment.expense), Int(payment.amount)))
-}
 
 test "a plan reports on each gift, and leaves the rest to general funds" {
   gifts = [gift("ann", "roof", 500), gift("bo", "camp", 70)]
@@ -39,8 +32,8 @@ test "there may be no purposes, no gifts, no expenses or no money" {
   expect allocate([], [], []) == Plan { gifts: [], general: [], general_total: 0 }
   expect allocate(church, [], [expense("tar", "roof", 3)]).general == [3]
   expect allocate(church, [gift("ann", "roof", 5)], []).gifts[0].unspent == 5
-  expect allocate(church, [gift("ann", "roof", 0)], [expense("tar", "roof", 3)]).payments(0) == []
-  expect allocate(church, [gift("ann", "roof", 5)], [expense("tar", "roof", 0)]).payments(0) == []
+  expect payments(allocate(church, [gift("ann", "roof", 0)], [expense("tar", "roof", 3)]))[0] == []
+  expect payments(allocate(church, [gift("ann", "roof", 5)], [expense("tar", "roof", 0)]))[0] == []
 }
 
 test "a gift pays for the parts of its purpose, but not for what's above or beside it" {
@@ -57,20 +50,20 @@ test "a gift's first and last days both count" {
 }
 
 test "a share is of each expense, and rounds down" {
-  grant = Gift { ..gift("grant", "youth", 900), share: half }
+  grants = [grant(900), Gift { ..grant(900), id: "other" }]
   expenses = [expense("bus", "camp", 101), expense("pen", "youth", 1), expense("tent", "camp", 60)]
-  expect allocate(church, [grant], expenses).payments(0) == [(0, 50), (2, 30)]
-  expect allocate(church, [grant, Gift { ..grant, id: "other" }], expenses).general == [1, 1, 0]
+  expect payments(allocate(church, grants[..1], expenses))[0] == [(0, 50), (2, 30)]
+  expect allocate(church, grants, expenses).general == [1, 1, 0]
 }
 
 test "a share of the largest amount is exact" {
   most = Int.max_value()
-  grant = Gift {
+  nearly_all = Gift {
     ..gift("grant", "roof", most),
     share: Share { numerator: most - 1, denominator: most },
   }
 
-  plan = allocate(church, [grant, gift("ann", "roof", most)], [expense("dome", "roof", most)])
+  plan = allocate(church, [nearly_all, gift("ann", "roof", most)], [expense("dome", "roof", most)])
   expect plan.spent() == [most - 1, 1]
 }
 
@@ -97,17 +90,17 @@ test "an earlier choice is rearranged when that covers more" {
   expect plan.general_total == 0
 
   // Bo's gift expires, so it's still spent in full.
-  expect plan.payments(0) == [(0, 30), (1, 70)] and plan.payments(1) == [(0, 70)]
+  expect payments(plan) == [[(0, 30), (1, 70)], [(0, 70)]]
 }
 
 test "a gift makes way for a grant that can only pay a share" {
   gifts = [
     Gift { ..gift("ann", "youth", 100), last_day: day(5, 31) },
-    Gift { ..gift("grant", "youth", 900), last_day: day(6, 30), share: half },
+    Gift { ..grant(900), last_day: day(6, 30) },
   ]
 
   plan = allocate(church, gifts, [expense("bus", "camp", 100), expense("tent", "camp", 100)])
-  expect plan.payments(0) == [(0, 50), (1, 50)] and plan.general_total == 0
+  expect payments(plan)[0] == [(0, 50), (1, 50)] and plan.general_total == 0
 }
 
 test "a chain of a thousand gifts all move along by one" {
@@ -123,8 +116,9 @@ test "a chain of a thousand gifts all move along by one" {
   })
 
   plan = allocate(church, gifts, expenses)
-  expect plan.general_total == 0 and plan.payments(1000) == [(0, 5)]
-  for at in 0..1000 { expect plan.payments(at) == [(at + 1, 5)] }
+  paid = payments(plan)
+  expect plan.general_total == 0 and paid[1000] == [(0, 5)]
+  for at in 0..1000 { expect paid[at] == [(at + 1, 5)] }
 }
 
 test "a gift reaches the bottom of a very deep tree" {
@@ -133,7 +127,7 @@ test "a gift reaches the bottom of a very deep tree" {
   })
 
   plan = allocate(purposes, [gift("ann", "0", 9)], [expense("tar", "19999", 4)])
-  expect plan.payments(0) == [(0, 4)]
+  expect payments(plan)[0] == [(0, 4)]
 }
 
 test "gifts may add up to more than an Int holds" {
@@ -145,5 +139,5 @@ test "gifts may add up to more than an Int holds" {
 
 test "a gift pays its earliest expenses first, if nothing needs rearranging" {
   expenses = [expense("tar", "roof", 10, day(9, 1)), expense("nails", "roof", 10, day(2, 1))]
-  expect allocate(church, [gift("ann", "roof", 13)], expenses).payments(0) == [(0, 3), (1, 10)]
+  expect payments(allocate(church, [gift("ann", "roof", 13)], expenses))[0] == [(0, 3), (1, 10)]
 }

@@ -2,19 +2,9 @@
 
 import time { Date }
 import ./giftplan { allocate, close_books }
-import ./plan { Closing, Plan }
-import ./records { Booking, BookingProblem, Expense, Gift, Share }
-import ./samples { booking, church, day, expense, gift, works_and_roof }
-
-// Returns what each gift pays, as (expense, amount).
-fn payments(plan: Plan) -> List<List<(Int, Int)>> {
-  plan.gifts.map(report => report.payments.map(paid => (Int(paid.expense), Int(paid.amount))))
-}
-
-// Returns the corrections, as (gift, expense, change), and what they free.
-fn advice(year: Closing) -> (List<(Text, Text, Int)>, Int) {
-  (year.corrections.map(fix => (fix.gift, fix.expense, fix.change)), year.freed)
-}
+import ./plan { Closing }
+import ./records { Booking, BookingProblem, Expense, Gift }
+import ./samples { advice, booking, church, day, expense, gift, grant, payments, works_and_roof }
 
 // The slates are booked in full, and the gutters are dated January 28.
 fn close_roof(entry_day: Date?, closing_day: Date, also_booked: [Booking] = []) -> Closing {
@@ -82,8 +72,7 @@ test "corrections make way for a late bill, but name it only once it's closed" {
 }
 
 test "a grant pays its share of a bill that's entered in the next year, or in any later one" {
-  half = Share { numerator: 1, denominator: 2 }
-  gifts = [Gift { ..gift("Grant", "youth", 1_000_00), share: half }]
+  gifts = [grant(1_000_00)]
   entry_day = Date.of(each(2027, 9999), 1, 8) else never
   expenses = [Expense { ..expense("Tents", "youth", 640_25, day(12, 20)), entry_day }]
   year = close_books(church, gifts, expenses, day(12, 31), [])
@@ -133,13 +122,12 @@ test "a late bill keeps its turn among the open expenses" {
 }
 
 test "a December bill that's entered in January is charged once, in the new year's records" {
-  half = Share { numerator: 1, denominator: 2 }
-  grant = Gift { ..gift("Grant", "youth", 1_000_00), share: half, last_day: day(12, 31) }
+  expiring = Gift { ..grant(1_000_00), last_day: day(12, 31) }
   bus = expense("Bus", "youth", 200_00, day(5, 1))
-  old_year = close_books(church, [grant], [bus], day(12, 31), [booking("Grant", "Bus", 100_00)])
+  old_year = close_books(church, [expiring], [bus], day(12, 31), [booking("Grant", "Bus", 100_00)])
   expect old_year.plan.gifts[0].unspent == 900_00 and old_year.gifts[0].lapsed == 900_00
 
-  carried = [Gift { ..grant, amount: old_year.plan.gifts[0].unspent }]
+  carried = [Gift { ..expiring, amount: old_year.plan.gifts[0].unspent }]
   entry_day = Date.of(2027, 1, 8) else never
   tents = [Expense { ..expense("Tents", "youth", 640_25, day(12, 20)), entry_day }]
   expect payments(close_books(church, carried, tents, day(12, 31), []).plan) == [[(0, 320_12)]]

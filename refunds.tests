@@ -5,12 +5,11 @@ import ./giftplan { close_books }
 import ./model { Year, limit, random_year }
 import ./plan { Closing }
 import ./records { Booking, BookingProblem, Cents, Gift, Share }
-import ./samples { booking, church, day, expense, gift }
+import ./samples { booking, church, day, expense, gift, grant }
 
 // Closes May, with a grant that may pay half of the tents.
 fn close_tents(cost: Cents, booked: Cents) -> Closing {
-  half = Share { numerator: 1, denominator: 2 }
-  gifts = [Gift { ..gift("Grant", "youth", 1_000_00), share: half }]
+  gifts = [grant(1_000_00)]
   expenses = [expense("Tents", "youth", cost, day(4, 18))]
   close_books(church, gifts, expenses, day(5, 31), [booking("Grant", "Tents", booked)])
 }

@@ -1,9 +1,9 @@
-// Short ways for tests to write records.
+// Short ways for tests to write records, and to read answers.
 
 import time { Date }
 import ./books { Books }
-import ./plan { GiftReport, Payment, Plan }
-import ./records { Booking, Cents, Expense, Gift, Purpose }
+import ./plan { Closing, GiftReport, Payment, Plan }
+import ./records { Booking, Cents, Expense, Gift, Purpose, Share }
 
 pub const church: List<Purpose> = [
   Purpose { name: "building" },
@@ -19,6 +19,11 @@ pub fn day(month: Int, number: Int) -> Date {
 }
 
 pub fn gift(id: Str, purpose: Str, amount: Cents) -> Gift { Gift { id, purpose, amount } }
+
+// It may pay half of each youth expense.
+pub fn grant(amount: Cents) -> Gift {
+  Gift { ..gift("Grant", "youth", amount), share: Share { numerator: 1, denominator: 2 } }
+}
 
 pub fn expense(id: Str, purpose: Str, amount: Cents, date: Date = day(3, 1)) -> Expense {
   Expense { id, purpose, date, amount }
@@ -55,4 +60,14 @@ pub fn plan_of(books: Books, payments: [List<(Size, Cents)>]) -> Plan {
   }
 
   Plan { gifts: reports, general_total: general.sum(), general }
+}
+
+// Returns what each gift pays, as (expense, amount).
+pub fn payments(plan: Plan) -> List<List<(Int, Int)>> {
+  plan.gifts.map(report => report.payments.map(paid => (Int(paid.expense), Int(paid.amount))))
+}
+
+// Returns the corrections, as (gift, expense, change), and what they free.
+pub fn advice(year: Closing) -> (List<(Text, Text, Int)>, Int) {
+  (year.corrections.map(fix => (fix.gift, fix.expense, fix.change)), year.freed)
 }
