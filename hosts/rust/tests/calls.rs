@@ -1,7 +1,8 @@
 //! Checks what only a caller in Rust can see: how values and errors cross into the library.
+use std::fmt::Debug;
 use stet_giftplan::{
     allocate, close_books, stet, Booking, BookingProblem, CloseBooksFailure, Closing, Correction,
-    Expense, Gift, Payment, Problem, Purpose, Share, TimeDate,
+    Expense, Gift, Payment, Plan, Problem, Purpose, Share, TimeDate,
 };
 
 fn roof() -> [Purpose; 1] {
@@ -17,9 +18,13 @@ fn expense(amount: i64) -> Expense {
     Expense { id: "Slates".into(), purpose: "roof".into(), date, amount, entry_day: None }
 }
 
+fn allocate_one(gift: Gift, expense: Expense) -> Result<Plan, stet::Error<Problem>> {
+    allocate(&roof(), &[gift], &[expense])
+}
+
 /// Returns the message of a call that has to be rejected before it starts.
-fn rejection(gift: Gift, expense: Expense) -> String {
-    match allocate(&roof(), &[gift], &[expense]) {
+fn rejection<T: Debug, E: Debug>(outcome: Result<T, stet::Error<E>>) -> String {
+    match outcome {
         Err(stet::Error::Call(error)) if error.kind == stet::ErrorKind::InvalidArgument => {
             error.to_string()
         }
@@ -58,27 +63,28 @@ fn an_empty_year_has_an_empty_plan() {
 
 #[test]
 fn a_negative_amount_is_rejected() {
-    assert!(rejection(gift(-1), expense(1)).contains("an amount can't be negative"));
-    assert!(rejection(gift(1), expense(-1)).contains("an amount can't be negative"));
+    assert!(rejection(allocate_one(gift(-1), expense(1))).contains("an amount can't be negative"));
+    assert!(rejection(allocate_one(gift(1), expense(-1))).contains("an amount can't be negative"));
 }
 
 #[test]
 fn a_share_outside_0_to_1_is_rejected() {
     for (numerator, denominator) in [(3, 2), (-1, 2), (0, 0), (-1, -2)] {
         let gift = Gift { share: Share { numerator, denominator }, ..gift(1) };
-        assert!(rejection(gift, expense(1)).contains("a share has to be from 0 to 1"));
+        assert!(rejection(allocate_one(gift, expense(1))).contains("a share has to be from 0 to 1"));
     }
 }
 
 #[test]
 fn a_date_that_does_not_exist_is_rejected() {
     let date = TimeDate { year: 2026, month: 2, day: 29 };
-    assert!(rejection(gift(1), Expense { date, ..expense(1) }).contains("expenses[0].date"));
+    assert!(rejection(allocate_one(gift(1), Expense { date, ..expense(1) }))
+        .contains("expenses[0].date"));
 
     let starts = Gift { first_day: Some(date), ..gift(1) };
-    assert!(rejection(starts, expense(1)).contains("gifts[0].first_day"));
+    assert!(rejection(allocate_one(starts, expense(1))).contains("gifts[0].first_day"));
     let ends = Gift { last_day: Some(date), ..gift(1) };
-    assert!(rejection(ends, expense(1)).contains("gifts[0].last_day"));
+    assert!(rejection(allocate_one(ends, expense(1))).contains("gifts[0].last_day"));
 }
 
 /// Closes February, with this much of the gift booked toward the slates.
@@ -128,14 +134,8 @@ fn a_payment_above_its_share_is_refused_with_the_most_in_cents() {
 #[test]
 fn a_negative_payment_or_a_closing_day_that_does_not_exist_is_rejected() {
     let no_day = TimeDate { year: 2026, month: 2, day: 29 };
-    for (outcome, message) in [
-        (close(&[gift(5)], 9, -1), "an amount can't be negative"),
-        (close_books(&[], &[], &[], &no_day, &[]), "closing_day"),
-    ] {
-        let Err(stet::Error::Call(error)) = outcome else { panic!("expected a rejection") };
-        assert_eq!(error.kind, stet::ErrorKind::InvalidArgument);
-        assert!(error.to_string().contains(message));
-    }
+    assert!(rejection(close(&[gift(5)], 9, -1)).contains("an amount can't be negative"));
+    assert!(rejection(close_books(&[], &[], &[], &no_day, &[])).contains("closing_day"));
 }
 
 #[test]
@@ -153,12 +153,10 @@ fn both_calls_reject_an_entry_day_that_does_not_exist() {
     // One would be late, and the other ahead of time.
     for (month, day) in [(2, 30), (1, 32)] {
         let bill = Expense { entry_day: Some(TimeDate { year: 2026, month, day }), ..expense(1) };
-        assert!(rejection(gift(1), bill.clone()).contains("expenses[0].entry_day"));
+        assert!(rejection(allocate_one(gift(1), bill.clone())).contains("expenses[0].entry_day"));
 
         let outcome = close_books(&roof(), &[gift(1)], &[bill], &expense(1).date, &[]);
-        let Err(stet::Error::Call(error)) = outcome else { panic!("expected a rejection") };
-        assert_eq!(error.kind, stet::ErrorKind::InvalidArgument);
-        assert!(error.to_string().contains("expenses[0].entry_day"));
+        assert!(rejection(outcome).contains("expenses[0].entry_day"));
     }
 }
 
@@ -167,16 +165,6 @@ fn august_bill(year: i64) -> (Gift, Expense) {
     let last_day = Some(TimeDate { year: 2026, month: 6, day: 30 });
     let date = TimeDate { year, month: 8, day: 20 };
     (Gift { last_day, ..gift(1_000_00) }, Expense { date, ..expense(600_00) })
-}
-
-/// Returns the message of a closing that has to be rejected before it starts.
-fn closing_rejection(gift: Gift, expense: Expense, closing_day: TimeDate) -> String {
-    match close_books(&roof(), &[gift], &[expense], &closing_day, &[]) {
-        Err(stet::Error::Call(error)) if error.kind == stet::ErrorKind::InvalidArgument => {
-            error.to_string()
-        }
-        other => panic!("expected a rejection, and got {other:?}"),
-    }
 }
 
 #[test]
@@ -211,12 +199,13 @@ fn both_calls_reject_a_year_below_1000_and_say_where_it_is() {
             (ends, bill.clone(), "gifts[0].last_day"),
             (gift.clone(), entered, "expenses[0].entry_day"),
         ] {
-            says(rejection(gift.clone(), bill.clone()), place);
-            says(closing_rejection(gift, bill, expense(0).date), place);
+            says(rejection(allocate_one(gift.clone(), bill.clone())), place);
+            says(rejection(close_books(&roof(), &[gift], &[bill], &expense(0).date, &[])), place);
         }
 
         for closing_day in [on(1, 31), on(12, 31)] {
-            says(closing_rejection(gift.clone(), bill.clone(), closing_day), "closing_day");
+            let outcome = close_books(&roof(), &[gift.clone()], &[bill.clone()], &closing_day, &[]);
+            says(rejection(outcome), "closing_day");
         }
     }
 }

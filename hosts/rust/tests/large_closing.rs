@@ -3,11 +3,12 @@
 mod years;
 
 use std::time::{Duration, Instant};
-use stet_giftplan::{allocate, close_books, Booking, Expense, Gift, Share, TimeDate};
+use stet_giftplan::{allocate, close_books, Booking, Closing, Expense, Gift, Share, TimeDate};
 use years::{day, expense, gift, mixed, purposes, Dice, DAYS};
 
 const GIFTS: i64 = 200;
 const EXPENSES: i64 = 5_000;
+const EVERY_MONTH: [i64; 12] = [1, 2, 3, 4, 5, 6, 7, 8, 9, 10, 11, 12];
 
 /// This is the ticket's limit.
 const TIME_LIMIT: Duration = Duration::from_secs(2);
@@ -15,25 +16,46 @@ const TIME_LIMIT: Duration = Duration::from_secs(2);
 /// The years that are built to be hard take about a second. This leaves room for a slow machine.
 const HARD_LIMIT: Duration = Duration::from_secs(5);
 
-/// Closes the year through each of these months, with nothing booked and with poor bookings.
-fn close_months(name: &str, gifts: &[Gift], expenses: &[Expense], months: &[i64], limit: Duration) {
+/// Closes the year through each of these months, once for each way that `ways_to_book` gives to book
+/// its closed expenses. Each closing has to pass `check`, and to finish within the limit.
+fn time_closings(
+    name: &str,
+    gifts: &[Gift],
+    expenses: &[Expense],
+    months: &[i64],
+    limit: Duration,
+    ways_to_book: impl Fn(Vec<Expense>) -> Vec<Vec<Booking>>,
+    check: impl Fn(Closing),
+) {
     let purposes = purposes();
-    let fresh = allocate(&purposes, gifts, expenses).unwrap();
     let mut slowest = Duration::ZERO;
     for &month in months {
         let closing_day = day(28 * month - 1);
-        let closed: Vec<_> =
-            expenses.iter().filter(|e| is_closed(e, closing_day)).cloned().collect();
-        for booked in [vec![], planned_alone(gifts, &closed), scattered(gifts, &closed)] {
+        let closed = expenses.iter().filter(|e| is_closed(e, closing_day)).cloned().collect();
+        for booked in ways_to_book(closed) {
             let start = Instant::now();
             let year = close_books(&purposes, gifts, expenses, &closing_day, &booked).unwrap();
             slowest = slowest.max(start.elapsed());
-            assert_eq!(year.plan.general_total - year.freed, fresh.general_total);
+            check(year);
         }
     }
 
     println!("{name}: {slowest:.2?} at most");
     assert!(slowest < limit, "{name} took {slowest:.2?}");
+}
+
+/// Closes the year through each of these months, with nothing booked and with poor bookings.
+fn close_months(name: &str, gifts: &[Gift], expenses: &[Expense], months: &[i64], limit: Duration) {
+    let fresh = allocate(&purposes(), gifts, expenses).unwrap();
+    time_closings(
+        name,
+        gifts,
+        expenses,
+        months,
+        limit,
+        |closed| vec![vec![], planned_alone(gifts, &closed), scattered(gifts, &closed)],
+        |year| assert_eq!(year.plan.general_total - year.freed, fresh.general_total),
+    );
 }
 
 fn is_closed(expense: &Expense, closing_day: TimeDate) -> bool {
@@ -127,10 +149,9 @@ fn enter_late(expenses: &mut [Expense], one_in: usize, months: i64) {
 
 #[test]
 fn a_large_church_is_closed_through_any_month_within_two_seconds() {
-    let every_month: Vec<_> = (1..=12).collect();
     for (name, longest) in [("long gifts", DAYS), ("short gifts", 30)] {
         let (gifts, expenses) = mixed(GIFTS, EXPENSES, longest);
-        close_months(name, &gifts, &expenses, &every_month, TIME_LIMIT);
+        close_months(name, &gifts, &expenses, &EVERY_MONTH, TIME_LIMIT);
     }
 }
 
@@ -191,18 +212,16 @@ fn two_day_gifts_with_half_of_the_bills_late_and_some_left_unbooked() {
     }
     enter_late(&mut expenses, 2, 12);
 
-    let mut slowest = Duration::ZERO;
-    for month in 1..=12 {
-        let closing_day = day(28 * month - 1);
-        let to_book = |e: &&Expense| is_closed(e, closing_day) && !e.id.ends_with('1');
-        let booked: Vec<_> = expenses.iter().filter(to_book).cloned().collect();
-        let booked = planned_alone(&gifts, &booked);
-        let start = Instant::now();
-        let year = close_books(&purposes(), &gifts, &expenses, &closing_day, &booked).unwrap();
-        slowest = slowest.max(start.elapsed());
-        assert_eq!(year.freed, year.plan.general_total);
-    }
-
-    println!("two-day gifts: {slowest:.2?} at most");
-    assert!(slowest < TIME_LIMIT, "two-day gifts took {slowest:.2?}");
+    time_closings(
+        "two-day gifts",
+        &gifts,
+        &expenses,
+        &EVERY_MONTH,
+        TIME_LIMIT,
+        |mut closed| {
+            closed.retain(|expense| !expense.id.ends_with('1'));
+            vec![planned_alone(&gifts, &closed)]
+        },
+        |year| assert_eq!(year.freed, year.plan.general_total),
+    );
 }
