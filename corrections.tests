@@ -1,5 +1,6 @@
 import ./giftplan { allocate, close_books }
-import ./records { Expense, Gift }
+import ./plan { Closing }
+import ./records { Booking, BookingProblem, Expense, Gift }
 import ./samples {
   advice, booking, church, day, expense, gift, grant, slates_and_pump, works_and_roof,
 }
@@ -158,4 +159,57 @@ test "corrections may add up to more than an Int holds" {
     == ([("ann", "dome", -most), ("bo", "dome", most)], 0)
   expect advice(close_books(church, gifts, expenses, day(12, 31), []))
     == ([("bo", "dome", most)], most)
+}
+
+fn slates() -> Expense { expense("Slates", "roof", 500_00, day(1, 10)) }
+
+fn pump() -> Expense { expense("Pump", "boiler", 500_00, day(2, 12)) }
+
+// Each gift is just enough for one of those two.
+fn close_january(expenses: [Expense], booked: [Booking]) -> Closing {
+  close_books(church, works_and_roof(500_00), expenses, day(1, 31), booked)
+}
+
+test "a correction that frees nothing may be reversed when a later bill comes in" {
+  before = close_january([slates()], [booking("Roof", "Slates", 500_00)])
+  expect advice(before) == ([("Works", "Slates", 500_00), ("Roof", "Slates", -500_00)], 0)
+
+  after = close_january([slates(), pump()], [booking("Works", "Slates", 500_00)])
+  expect after.plan.general_total == 500_00
+  expect advice(after) == ([("Works", "Slates", -500_00), ("Roof", "Slates", 500_00)], 500_00)
+}
+
+test "booking a part of the corrections may free nothing, or be refused" {
+  expenses = [slates(), pump()]
+  (taken_off, added) = (booking("Works", "Slates", 0), booking("Roof", "Slates", 500_00))
+  only_first = close_january(expenses, [taken_off])
+  expect only_first.plan.general_total == 500_00
+  expect advice(only_first) == ([("Roof", "Slates", 500_00)], 500_00)
+
+  only_second = [booking("Works", "Slates", 500_00), added]
+  expect close_january(expenses, only_second) fails BookingProblem.more_than_expense("Slates")
+
+  both = close_january(expenses, [taken_off, added])
+  expect both.plan.general_total == 0 and advice(both) == ([], 0)
+}
+
+test "a gift that arrives late brings corrections to earlier months, unless it has a first day" {
+  var gifts = [
+    gift("Roof", "roof", 500_00),
+    Gift { ..gift("Appeal", "roof", 1_000_00), last_day: day(12, 31) },
+  ]
+
+  booked = [booking("Roof", "Slates", 500_00)]
+  expect advice(close_books(church, gifts, [slates()], day(9, 30), booked))
+    == ([("Roof", "Slates", -500_00), ("Appeal", "Slates", 500_00)], 0)
+
+  gifts[1].first_day = day(9, 1)
+  expect advice(close_books(church, gifts, [slates()], day(9, 30), booked)) == ([], 0)
+}
+
+test "on the last day that there is, a gift with no last day still hasn't expired" {
+  end_of_time = Date.of(9999, 12, 31) else never
+  year = close_books(church, works_and_roof(500_00), [slates()], end_of_time, [])
+  expect year.gifts[0].lapsed == 500_00 and year.gifts[1].lapsed == 0
+  expect advice(year) == ([("Works", "Slates", 500_00)], 500_00)
 }

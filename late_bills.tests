@@ -111,6 +111,20 @@ test "a gift pays a bill from within its dates that's entered after them, and th
   expect july.gifts[0].spent_on_closed == 200_00 and july.gifts[0].lapsed == 100_00
 }
 
+test "a late bill takes back money that had lapsed, but none that went back to its donor" {
+  works = works_and_roof(500_00)[0]
+  expect close_books(church, [works], [], day(10, 31), []).gifts[0].lapsed == 500_00
+
+  gutters = [Expense { ..expense("Gutters", "roof", 300_00, day(6, 20)), entry_day: day(11, 5) }]
+  kept = close_books(church, [works], gutters, day(10, 31), [])
+  expect kept.gifts[0].lapsed == 200_00 and kept.plan.general_total == 0
+  expect advice(kept) == ([], 0)
+
+  repaid = close_books(church, [Gift { ..works, amount: 100_00 }], gutters, day(10, 31), [])
+  expect repaid.gifts[0].lapsed == 0 and repaid.plan.general_total == 200_00
+  expect advice(repaid) == ([], 0)
+}
+
 test "a late bill keeps its turn among the open expenses" {
   expenses = [
     expense("Slates", "roof", 200_00, day(2, 3)),

@@ -8,8 +8,8 @@ import ./records { Booking, BookingProblem, Cents, Gift, Share }
 import ./samples { booking, church, day, expense, gift, grant }
 
 // Closes May, with a grant that may pay half of the tents.
-fn close_tents(cost: Cents, booked: Cents) -> Closing {
-  gifts = [grant(1_000_00)]
+fn close_tents(cost: Cents, booked: Cents, given: Cents = 1_000_00) -> Closing {
+  gifts = [grant(given)]
   expenses = [expense("Tents", "youth", cost, day(4, 18))]
   close_books(church, gifts, expenses, day(5, 31), [booking("Grant", "Tents", booked)])
 }
@@ -30,6 +30,19 @@ test "a payment above the share is refused with the most that the gift may pay" 
 test "once the payment is lowered to that figure, the month can be closed" {
   year = close_tents(600_25, 300_12)
   expect year.plan.general_total == 300_13 and year.corrections == []
+}
+
+test "a payment is compared with its expense, then with its share, and then with its gift" {
+  expect close_tents(600_25, 600_26, given: 100_00) fails BookingProblem.more_than_expense("Tents")
+
+  // The figure goes by the share alone, though the gift is smaller.
+  expect close_tents(600_25, 600_25, given: 100_00) fails BookingProblem.above_share(
+    "Grant",
+    "Tents",
+    300_12,
+  )
+  expect close_tents(600_25, 300_12, given: 100_00) fails BookingProblem.more_than_gift("Grant")
+  expect close_tents(600_25, 100_00, given: 100_00).plan.general_total == 500_25
 }
 
 test "the figure is exact for the largest amounts and shares" {

@@ -34,11 +34,8 @@ pub fn booking(gift_id: Str, expense_id: Str, amount: Cents) -> Booking {
 }
 
 // Either gift can pay for the slates, but only the one that expires can pay for the pump.
-pub fn works_and_roof() -> List<Gift> {
-  [
-    Gift { ..gift("Works", "building", 1_000_00), last_day: day(6, 30) },
-    gift("Roof", "roof", 1_000_00),
-  ]
+pub fn works_and_roof(amount: Cents = 1_000_00) -> List<Gift> {
+  [Gift { ..gift("Works", "building", amount), last_day: day(6, 30) }, gift("Roof", "roof", amount)]
 }
 
 pub fn slates_and_pump() -> List<Expense> {

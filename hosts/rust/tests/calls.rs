@@ -211,6 +211,19 @@ fn both_calls_reject_a_year_below_1000_and_say_where_it_is() {
 }
 
 #[test]
+fn both_calls_reject_a_year_above_9999_and_say_where_it_is() {
+    let january = |year, day| TimeDate { year, month: 1, day };
+    let gifts = [gift(500_00)];
+    let slates = |year| [Expense { date: january(year, 10), ..expense(500_00) }];
+    assert!(rejection(allocate(&roof(), &gifts, &slates(10_000))).contains("expenses[0].date"));
+
+    let outcome = close_books(&roof(), &gifts, &slates(10_000), &january(2026, 31), &[]);
+    assert!(rejection(outcome).contains("expenses[0].date"));
+    let outcome = close_books(&roof(), &gifts, &slates(2026), &january(10_000, 1), &[]);
+    assert!(rejection(outcome).contains("closing_day"));
+}
+
+#[test]
 #[ignore = "needs the broken search that test/failed_check.sh builds"]
 fn a_plan_that_fails_the_check_aborts_just_that_call() {
     match allocate(&roof(), &[gift(5)], &[expense(3)]) {
