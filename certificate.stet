@@ -9,6 +9,7 @@
 import time { Date }
 import ./audit
 import ./books { Books }
+import ./closing_rules
 import ./plan { GiftReport, Payment, Plan }
 import ./priority { deadline, deadline_as_of, no_deadline }
 import ./records { Cents, Expense, Gift, Purpose }
@@ -58,7 +59,9 @@ pub fn Certificate.shows_best(self, books: Books, plan: Plan) -> Bool {
 pub fn Certificate.shows_best_as_of(self, books: Books, today: Date, plan: Plan) -> Bool {
   claim if result {
     rules.is_cheapest(books.tree.purposes, books.gifts, books.expenses, plan)
-      and rules.favors_expiring_as_of(books.tree.purposes, books.gifts, books.expenses, today, plan)
+      and closing_rules.favors_expiring_as_of(
+        books.tree.purposes, books.gifts, books.expenses, today, plan,
+      )
   }
 
   claim result

@@ -65,8 +65,29 @@ pub spec fn is_standing(
       == if gift.last_day is some(last) and last <= closing_day { report.unspent } else { 0 }
 }
 
+// This is `rules.favors_expiring` for just the closing day and each later day. So the gifts that
+// have expired count as expiring together.
+pub spec fn favors_expiring_as_of(
+  purposes: [Purpose],
+  gifts: [Gift],
+  expenses: [Expense],
+  today: Date,
+  plan: Plan,
+) -> Bool {
+  plan.gifts.size == gifts.size and every rival: Plan {
+    if rules.is_valid(purposes, gifts, expenses, rival) {
+      every day: Date {
+        if day >= today {
+          rules.spent_of_expiring(gifts, rival, day) <= rules.spent_of_expiring(gifts, plan, day)
+        }
+      }
+    }
+  }
+}
+
 // It's as good as what `allocate` returns, counting gifts that have expired as expiring together.
-pub spec fn is_best(
+// That's less than being the best, which always takes in the order among those gifts too.
+pub spec fn is_as_good_as_fresh(
   purposes: [Purpose],
   gifts: [Gift],
   expenses: [Expense],
@@ -75,7 +96,7 @@ pub spec fn is_best(
 ) -> Bool {
   rules.is_valid(purposes, gifts, expenses, plan)
     and rules.is_cheapest(purposes, gifts, expenses, plan)
-    and rules.favors_expiring_as_of(purposes, gifts, expenses, closing_day, plan)
+    and favors_expiring_as_of(purposes, gifts, expenses, closing_day, plan)
 }
 
 // Every cent that has to be added to a closed payment or taken off one, to get from one plan to the
@@ -129,8 +150,8 @@ pub spec fn lead_to(
   }
 }
 
-// They lead to one of the best plans, which uses this much less general money.
-pub spec fn make_best(
+// They lead to a plan that's as good as a fresh one, and uses this much less general money.
+pub spec fn make_as_good_as_fresh(
   purposes: [Purpose],
   gifts: [Gift],
   expenses: [Expense],
@@ -140,7 +161,7 @@ pub spec fn make_best(
   freed: Int,
 ) -> Bool {
   any better: Plan {
-    is_best(purposes, gifts, expenses, closing_day, better)
+    is_as_good_as_fresh(purposes, gifts, expenses, closing_day, better)
       and lead_to(gifts, expenses, closing_day, plan, corrections, better)
       and freed == plan.general_total - better.general_total
   }
@@ -150,7 +171,7 @@ pub spec fn size_of(corrections: [Correction]) -> Int {
   corrections.sum(correction => max(correction.change, -correction.change))
 }
 
-// None of the best plans can be reached with fewer cents.
+// No plan that's as good as a fresh one can be reached with fewer cents.
 pub spec fn are_smallest(
   purposes: [Purpose],
   gifts: [Gift],
@@ -160,7 +181,7 @@ pub spec fn are_smallest(
   corrections: [Correction],
 ) -> Bool {
   plan.gifts.size == gifts.size and every rival: Plan {
-    if is_best(purposes, gifts, expenses, closing_day, rival) {
+    if is_as_good_as_fresh(purposes, gifts, expenses, closing_day, rival) {
       size_of(corrections) <= distance(expenses, closing_day, plan, rival)
     }
   }

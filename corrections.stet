@@ -4,7 +4,7 @@ import time { Date }
 import ./bookings { is_closed }
 import ./books { Books }
 import ./closing_rules {
-  are_tidy, cents_changed, comes_before, corrected_by, distance, is_best, size_of,
+  are_tidy, cents_changed, comes_before, corrected_by, distance, is_as_good_as_fresh, size_of,
 }
 import ./funding { Funding, reports_agree }
 import ./input_rules
@@ -28,7 +28,7 @@ pub fn smallest(
   proved require has_distinct_ids(books),
     nearest.is_within_shares(books, current),
     current.is_written_as(books, plan)
-  claim closing_rules.make_best(
+  claim closing_rules.make_as_good_as_fresh(
     books.tree.purposes, books.gifts, books.expenses, closing_day, plan, result.0, result.1,
   )
   claim closing_rules.are_smallest(
@@ -41,8 +41,7 @@ pub fn smallest(
   certificate = stuck.as_of(closing_day)
   (better, prices) = nearest.find(books, closing_day, current, fresh, certificate)
 
-  // The search for `better` isn't proved, so the claims rest on these checks. A certificate that
-  // fits one of the best plans fits them all.
+  // The search for `better` isn't proved, so the claims rest on these checks.
   corrected = better.to_plan(books)
   if not certificate.shows_best_as_of(books, closing_day, corrected)
       or not prices.show_nearest(books, closing_day, current, better) {
@@ -52,7 +51,7 @@ pub fn smallest(
   corrections = differences(books, closing_day, current, better)
   proof list_is_the_change(books, closing_day, current, better, plan, corrected, corrections)
   prove every rival: Plan {
-    if is_best(books.tree.purposes, books.gifts, books.expenses, closing_day, rival) {
+    if is_as_good_as_fresh(books.tree.purposes, books.gifts, books.expenses, closing_day, rival) {
       size_of(corrections) <= distance(books.expenses, closing_day, plan, rival)
     }
   } by {

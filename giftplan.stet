@@ -91,7 +91,7 @@ export fn close_books(
   // The corrections lead to a plan that's as good as a fresh one, and no smaller list would. These
   // hold because each call checks its corrections, and would panic if they were wrong.
   claim if succeeds {
-    closing_rules.make_best(
+    closing_rules.make_as_good_as_fresh(
       purposes, gifts, expenses, closing_day, result.plan, result.corrections, result.freed,
     )
       and closing_rules.are_smallest(

@@ -5,7 +5,9 @@ import ./booking_rules {
   booked_for, booked_from, booked_toward, can_be_booked, has_no_pair_twice, is_between, is_closed,
 }
 import ./certificate { spent_by_expense }
-import ./closing_rules { corrected_by, distance, is_best, keeps_booked, lead_to, size_of }
+import ./closing_rules {
+  corrected_by, distance, is_as_good_as_fresh, keeps_booked, lead_to, size_of,
+}
 import ./giftplan { close_books }
 import ./input_rules
 import ./plan { Closing, Correction, Plan }
@@ -66,7 +68,7 @@ pub proof fn corrections_can_be_booked(
   claim can_be_booked(purposes, gifts, expenses, closing_day, rebooked)
 
   claim if close_books(purposes, gifts, expenses, closing_day, rebooked) returns after {
-    is_best(purposes, gifts, expenses, closing_day, after.plan)
+    is_as_good_as_fresh(purposes, gifts, expenses, closing_day, after.plan)
       and after.plan.general_total == before.plan.general_total - before.freed
       and after.corrections.size == 0
   }
@@ -83,7 +85,7 @@ pub proof fn corrections_can_be_booked(
   }
 
   prove every better: Plan {
-    if is_best(purposes, gifts, expenses, closing_day, better)
+    if is_as_good_as_fresh(purposes, gifts, expenses, closing_day, better)
         and lead_to(gifts, expenses, closing_day, before.plan, before.corrections, better) {
       keeps_booked(gifts, expenses, closing_day, rebooked, better)
         and can_be_booked(purposes, gifts, expenses, closing_day, rebooked)
@@ -94,17 +96,17 @@ pub proof fn corrections_can_be_booked(
 
   if close_books(purposes, gifts, expenses, closing_day, rebooked) returns after {
     prove every better: Plan {
-      if is_best(purposes, gifts, expenses, closing_day, better)
+      if is_as_good_as_fresh(purposes, gifts, expenses, closing_day, better)
           and keeps_booked(gifts, expenses, closing_day, rebooked, better) {
-        is_best(purposes, gifts, expenses, closing_day, after.plan)
+        is_as_good_as_fresh(purposes, gifts, expenses, closing_day, after.plan)
           and after.plan.general_total == better.general_total
       }
     } by {
-      // A plan that does as well as a best one is a best one too.
-      as_good_is_best(purposes, gifts, expenses, closing_day, after.plan, better)
+      // A plan that does as well as `better` is as good as a fresh one too.
+      doing_as_well_is_enough(purposes, gifts, expenses, closing_day, after.plan, better)
     }
 
-    best_needs_none(purposes, gifts, expenses, closing_day, after.plan, after.corrections)
+    as_good_needs_none(purposes, gifts, expenses, closing_day, after.plan, after.corrections)
     if before.freed == 0 and before.corrections.size > 0 {
       some_day_gains(
         purposes, gifts, expenses, closing_day, before.plan, before.corrections, after.plan,

@@ -99,25 +99,6 @@ pub spec fn favors_expiring(
   }
 }
 
-// The same, for just today and each later day. So gifts that have expired count as one.
-pub spec fn favors_expiring_as_of(
-  purposes: [Purpose],
-  gifts: [Gift],
-  expenses: [Expense],
-  today: Date,
-  plan: Plan,
-) -> Bool {
-  plan.gifts.size == gifts.size and every rival: Plan {
-    if is_valid(purposes, gifts, expenses, rival) {
-      every day: Date {
-        if day >= today {
-          spent_of_expiring(gifts, rival, day) <= spent_of_expiring(gifts, plan, day)
-        }
-      }
-    }
-  }
-}
-
 pub spec fn spent_of_expiring(gifts: [Gift], plan: Plan, day: Date) -> Int {
   require plan.gifts.size == gifts.size
 

@@ -243,7 +243,7 @@ proof fn no_plan_does_better(
 ) {
   require fits_plan(purposes, gifts, expenses, today, plan, stuck)
   claim rules.is_cheapest(purposes, gifts, expenses, plan)
-  claim rules.favors_expiring_as_of(purposes, gifts, expenses, today, plan)
+  claim closing_rules.favors_expiring_as_of(purposes, gifts, expenses, today, plan)
 
   prove every rival: Plan {
     if rules.is_valid(purposes, gifts, expenses, rival) {

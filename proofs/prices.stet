@@ -1,4 +1,5 @@
-// Why a best plan that its prices fit is the nearest to what's booked.
+// Why, of the plans that are as good as a fresh one, one that its prices fit is the nearest to
+// what's booked.
 
 part of prices
 
@@ -110,10 +111,10 @@ spec fn extra_by(gifts: [Gift], closing_day: Date, ours: Plan, rival: Plan, day:
   })
 }
 
-// Two best plans spend the same by each gift's deadline.
+// Two plans that are as good as a fresh one spend the same by each gift's deadline.
 proof fn spend_alike(books: Books, closing_day: Date, ours: Plan, rival: Plan, g: Int) {
-  require is_best(books.tree.purposes, books.gifts, books.expenses, closing_day, ours)
-  require is_best(books.tree.purposes, books.gifts, books.expenses, closing_day, rival),
+  require is_as_good_as_fresh(books.tree.purposes, books.gifts, books.expenses, closing_day, ours)
+  require is_as_good_as_fresh(books.tree.purposes, books.gifts, books.expenses, closing_day, rival),
     0 <= g < books.gifts.size
   claim extra_by(books.gifts, closing_day, ours, rival, deadline_as_of(books.gifts[g], closing_day))
     == 0
@@ -404,8 +405,8 @@ pub proof fn no_rival_is_nearer(
 ) {
   require prices.fit(books, closing_day, current, better)
   require current.is_written_as(books, plan), better.is_written_as(books, ours)
-  require is_best(books.tree.purposes, books.gifts, books.expenses, closing_day, ours)
-  require is_best(books.tree.purposes, books.gifts, books.expenses, closing_day, rival)
+  require is_as_good_as_fresh(books.tree.purposes, books.gifts, books.expenses, closing_day, ours)
+  require is_as_good_as_fresh(books.tree.purposes, books.gifts, books.expenses, closing_day, rival)
   claim distance(books.expenses, closing_day, plan, ours)
     <= distance(books.expenses, closing_day, plan, rival)
 

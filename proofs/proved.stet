@@ -1,4 +1,5 @@
-// Why the closed payments of any valid plan can be booked, and a best plan needs no corrections.
+// Why the closed payments of any valid plan can be booked, and one that's as good as a fresh plan
+// needs no corrections.
 
 part of proved
 
@@ -79,22 +80,22 @@ proof fn toward_by_gift(booked: [Booking], gifts: [Gift], expense: Expense) {
   }
 }
 
-proof fn as_good_is_best(
+proof fn doing_as_well_is_enough(
   purposes: [Purpose],
   gifts: [Gift],
   expenses: [Expense],
   closing_day: Date,
   plan: Plan,
-  best: Plan,
+  better: Plan,
 ) {
   require rules.is_valid(purposes, gifts, expenses, plan),
-    is_best(purposes, gifts, expenses, closing_day, best)
-  require closing_rules.does_as_well(gifts, plan, best)
-  claim is_best(purposes, gifts, expenses, closing_day, plan),
-    plan.general_total == best.general_total
+    is_as_good_as_fresh(purposes, gifts, expenses, closing_day, better)
+  require closing_rules.does_as_well(gifts, plan, better)
+  claim is_as_good_as_fresh(purposes, gifts, expenses, closing_day, plan),
+    plan.general_total == better.general_total
 }
 
-proof fn best_needs_none(
+proof fn as_good_needs_none(
   purposes: [Purpose],
   gifts: [Gift],
   expenses: [Expense],
@@ -102,7 +103,7 @@ proof fn best_needs_none(
   plan: Plan,
   corrections: [Correction],
 ) {
-  require is_best(purposes, gifts, expenses, closing_day, plan)
+  require is_as_good_as_fresh(purposes, gifts, expenses, closing_day, plan)
   require closing_rules.are_smallest(purposes, gifts, expenses, closing_day, plan, corrections)
   require closing_rules.are_tidy(gifts, expenses, closing_day, corrections)
   claim corrections.size == 0
@@ -110,7 +111,7 @@ proof fn best_needs_none(
   prove distance(expenses, closing_day, plan, plan) == 0
 }
 
-// A plan that needs corrections, and is as cheap as a best one, has to fall short of it on some
+// A plan that needs corrections, and is as cheap as a fresh one, has to fall short of it on some
 // day.
 proof fn some_day_gains(
   purposes: [Purpose],
@@ -119,18 +120,19 @@ proof fn some_day_gains(
   closing_day: Date,
   plan: Plan,
   corrections: [Correction],
-  best: Plan,
+  better: Plan,
 ) {
-  require rules.is_valid(purposes, gifts, expenses, plan), plan.general_total == best.general_total
-  require is_best(purposes, gifts, expenses, closing_day, best)
+  require rules.is_valid(purposes, gifts, expenses, plan),
+    plan.general_total == better.general_total
+  require is_as_good_as_fresh(purposes, gifts, expenses, closing_day, better)
   require closing_rules.are_smallest(purposes, gifts, expenses, closing_day, plan, corrections)
   require closing_rules.are_tidy(gifts, expenses, closing_day, corrections), corrections.size > 0
   claim any day: Date {
     day >= closing_day
-      and rules.spent_of_expiring(gifts, best, day) > rules.spent_of_expiring(gifts, plan, day)
+      and rules.spent_of_expiring(gifts, better, day) > rules.spent_of_expiring(gifts, plan, day)
   }
 
-  if is_best(purposes, gifts, expenses, closing_day, plan) {
-    best_needs_none(purposes, gifts, expenses, closing_day, plan, corrections)
+  if is_as_good_as_fresh(purposes, gifts, expenses, closing_day, plan) {
+    as_good_needs_none(purposes, gifts, expenses, closing_day, plan, corrections)
   }
 }
