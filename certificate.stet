@@ -23,49 +23,40 @@ pub data Certificate { gifts: List<Int>, expenses: List<Int> }
 
 pub const never_stuck = no_deadline + 1
 
-// No Date is earlier, so as of this one every gift has its own deadline.
-pub const earliest_date = Date { year: 0, month: 1, day: 1 }
-
-// Turns a best plan's certificate into one that fits every plan that's as good from today on.
-pub fn Certificate.as_of(self, today: Date) -> Certificate {
+// Turns a fresh plan's certificate into one that fits every plan that's as good, counting the gifts
+// that have expired by the closing day as expiring together.
+pub fn Certificate.as_of(self, closing_day: Date) -> Certificate {
   Certificate {
-    gifts: @gifts.map(stuck => max(stuck, today.day_number())),
-    expenses: @expenses.map(stuck => max(stuck, today.day_number())),
+    gifts: @gifts.map(stuck => max(stuck, closing_day.day_number())),
+    expenses: @expenses.map(stuck => max(stuck, closing_day.day_number())),
   }
 }
 
-// What a search has to deliver.
+// What a search has to deliver. It knows of no closing day.
 pub spec fn Certificate.fits(self, books: Books, plan: Plan) -> Bool {
-  fits_plan(books.tree.purposes, books.gifts, books.expenses, earliest_date, plan, self)
+  fits_plan(books.tree.purposes, books.gifts, books.expenses, none, plan, self)
     and every report in plan.gifts { rules.is_tidy(report) }
 }
 
-// Returns whether the plan is valid, and the certificate shows that it's the best.
-pub fn Certificate.shows_best(self, books: Books, plan: Plan) -> Bool {
+// Returns whether the plan is valid, and the certificate shows that it's the best. With a closing
+// day it shows less, which is that the plan is as good as a fresh one.
+pub fn Certificate.certifies(self, books: Books, plan: Plan, closing_day: Date? = none) -> Bool {
   claim if result {
     rules.is_valid(books.tree.purposes, books.gifts, books.expenses, plan)
       and rules.is_cheapest(books.tree.purposes, books.gifts, books.expenses, plan)
-      and rules.favors_expiring(books.tree.purposes, books.gifts, books.expenses, plan)
       and every report in plan.gifts { rules.is_tidy(report) }
   }
 
-  claim result == @fits(books, plan)
-  claim never panics
+  claim if result and closing_day is none {
+    rules.favors_expiring(books.tree.purposes, books.gifts, books.expenses, plan)
+  }
 
-  @shows_best_as_of(books, earliest_date, plan)
-}
-
-// The same, counting all of the gifts that have expired by today as expiring together.
-pub fn Certificate.shows_best_as_of(self, books: Books, today: Date, plan: Plan) -> Bool {
-  claim if result {
-    rules.is_cheapest(books.tree.purposes, books.gifts, books.expenses, plan)
-      and closing_rules.favors_expiring_as_of(
-        books.tree.purposes, books.gifts, books.expenses, today, plan,
-      )
+  claim if result and closing_day is some(day) {
+    closing_rules.favors_expiring_as_of(books.tree.purposes, books.gifts, books.expenses, day, plan)
   }
 
   claim result
-    == (fits_plan(books.tree.purposes, books.gifts, books.expenses, today, plan, self)
+    == (fits_plan(books.tree.purposes, books.gifts, books.expenses, closing_day, plan, self)
       and every report in plan.gifts { rules.is_tidy(report) })
   claim never panics
 
@@ -76,28 +67,36 @@ pub fn Certificate.shows_best_as_of(self, books: Books, today: Date, plan: Plan)
   }
 
   for g, report in plan.gifts {
-    if not @fits_gift(books, today, g, report) { return false }
+    if not @fits_gift(books, closing_day, g, report) { return false }
   }
 
-  proof no_plan_does_better(books.tree.purposes, books.gifts, books.expenses, today, plan, self)
+  proof no_plan_does_better(
+    books.tree.purposes, books.gifts, books.expenses, closing_day, plan, self,
+  )
   true
 }
 
-fn Certificate.fits_gift(self, books: Books, today: Date, g: Size, report: GiftReport) -> Bool {
+fn Certificate.fits_gift(
+  self,
+  books: Books,
+  closing_day: Date?,
+  g: Size,
+  report: GiftReport,
+) -> Bool {
   require g < books.gifts.size, g < @gifts.size, @expenses.size == books.expenses.size
   proved require rules.honors_gift(books.tree.purposes, books.gifts[g], books.expenses, report)
   claim result == fits_report(
     books.tree.purposes,
     books.gifts[g],
     books.expenses,
-    today,
+    deadline_as_of(books.gifts[g], closing_day),
     report,
     @gifts[g],
     @expenses,
   )
   claim never panics
 
-  (stuck, due) = (@gifts[g], deadline_as_of(books.gifts[g], today))
+  (stuck, due) = (@gifts[g], deadline_as_of(books.gifts[g], closing_day))
   if report.unspent > 0 and stuck > due { return false }
   if report.spent > 0 and stuck < due { return false }
 

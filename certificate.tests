@@ -8,7 +8,7 @@ fn has_certificate(books: Books, plan: Plan) -> Bool {
   pairs = days.flat_map(first => days.map(second => [first, second]))
   pairs.any(
     gifts => pairs.any(
-      expenses => Certificate { gifts: gifts[..], expenses: expenses[..] }.shows_best(books, plan)
+      expenses => Certificate { gifts: gifts[..], expenses: expenses[..] }.certifies(books, plan)
     )
   )
 }
@@ -34,11 +34,15 @@ test "once two gifts have expired, the order between them no longer counts" {
 
   books = Books(church, gifts, [expense("tar", "roof", 10)])
   (march, april) = (day(3, 31).day_number(), day(4, 30).day_number())
-  stuck = Certificate { gifts: [march, april], expenses: [march] }
-  expect stuck.shows_best(books, plan_of(books, [[(0, 10)], []]))
+  fresh_certificate = Certificate { gifts: [march, april], expenses: [march] }
+  expect fresh_certificate.certifies(books, plan_of(books, [[(0, 10)], []]))
 
-  (today, is_best) = each((day(4, 29), false), (day(4, 30), true), (day(5, 31), true))
-  expect stuck.as_of(today).shows_best_as_of(books, today, plan_of(books, [[], [(0, 10)]]))
-    == is_best
-  expect not stuck.as_of(today).shows_best_as_of(books, today, plan_of(books, [[], [(0, 9)]]))
+  (closing_day, is_as_good) = each((day(4, 29), false), (day(4, 30), true), (day(5, 31), true))
+  closing_certificate = fresh_certificate.as_of(closing_day)
+  (swapped, short) = (plan_of(books, [[], [(0, 10)]]), plan_of(books, [[], [(0, 9)]]))
+  expect closing_certificate.certifies(books, swapped, closing_day) == is_as_good
+  expect not closing_certificate.certifies(books, short, closing_day)
+
+  // With nothing closed, the order always counts.
+  expect not closing_certificate.certifies(books, swapped)
 }

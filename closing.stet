@@ -37,7 +37,7 @@ pub fn complete(books: Books, closing_day: Date, booked: Funding) -> (Funding, P
 
   left = books.with_amounts(gifts, expenses)
   (rest, certificate) = search.best_plan(left)
-  if not certificate.shows_best(left, rest) { panic("the search made a plan that breaks a rule") }
+  if not certificate.certifies(left, rest) { panic("the search made a plan that breaks a rule") }
 
   var funding = copy booked
   for g, report in rest.gifts {

@@ -71,13 +71,13 @@ pub spec fn favors_expiring_as_of(
   purposes: [Purpose],
   gifts: [Gift],
   expenses: [Expense],
-  today: Date,
+  closing_day: Date,
   plan: Plan,
 ) -> Bool {
   plan.gifts.size == gifts.size and every rival: Plan {
     if rules.is_valid(purposes, gifts, expenses, rival) {
       every day: Date {
-        if day >= today {
+        if day >= closing_day {
           rules.spent_of_expiring(gifts, rival, day) <= rules.spent_of_expiring(gifts, plan, day)
         }
       }

@@ -37,13 +37,13 @@ pub fn smallest(
   claim are_tidy(books.gifts, books.expenses, closing_day, result.0)
 
   // The order among gifts that have expired would only decide whose money lapses.
-  (fresh, stuck) = search.best_plan(books)
-  certificate = stuck.as_of(closing_day)
-  (better, prices) = nearest.find(books, closing_day, current, fresh, certificate)
+  (fresh, fresh_certificate) = search.best_plan(books)
+  closing_certificate = fresh_certificate.as_of(closing_day)
+  (better, prices) = nearest.find(books, closing_day, current, fresh, closing_certificate)
 
   // The search for `better` isn't proved, so the claims rest on these checks.
   corrected = better.to_plan(books)
-  if not certificate.shows_best_as_of(books, closing_day, corrected)
+  if not closing_certificate.certifies(books, corrected, closing_day)
       or not prices.show_nearest(books, closing_day, current, better) {
     panic("the search made corrections that break a rule")
   }

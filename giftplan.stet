@@ -38,7 +38,7 @@ export fn allocate(purposes: [Purpose], gifts: [Gift], expenses: [Expense]) -> P
 
   books = Books(purposes, gifts, expenses)
   (plan, certificate) = search.best_plan(books)
-  if not certificate.shows_best(books, plan) { panic("the search made a plan that breaks a rule") }
+  if not certificate.certifies(books, plan) { panic("the search made a plan that breaks a rule") }
   plan
 }
 

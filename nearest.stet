@@ -37,13 +37,16 @@ pub fn find(
   closing_day: Date,
   current: Funding,
   fresh: Plan,
-  stuck: Certificate,
+  closing_certificate: Certificate,
 ) -> (Funding, Prices) {
   proved require is_within_shares(books, current)
   claim result.0.is_for(books)
 
   nodes = Nodes(books, closing_day)
-  tiers = stuck.gifts + nodes.by_deadline.keys() + [never_stuck] + stuck.expenses
+  tiers = closing_certificate.gifts
+    + nodes.by_deadline.keys()
+    + [never_stuck]
+    + closing_certificate.expenses
   var network = Network(surpluses(books, nodes, current, fresh), tiers)
   link_all(edit network, books, nodes, closing_day, current)
   network.balance()
@@ -51,7 +54,7 @@ pub fn find(
   var funding = Funding(books)
   for g, report in fresh.gifts {
     for payment in report.payments {
-      if stuck.gifts[g] != stuck.expenses[payment.expense] {
+      if closing_certificate.gifts[g] != closing_certificate.expenses[payment.expense] {
         pay(edit funding, g, payment.expense, payment.amount)
       }
     }

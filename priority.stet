@@ -12,8 +12,11 @@ pub fn deadline(gift: Gift) -> Int {
   if gift.last_day is some(last) { last.day_number() } else { no_deadline }
 }
 
-// The same, but with all of the gifts that have expired counted as expiring today.
-pub fn deadline_as_of(gift: Gift, today: Date) -> Int { max(deadline(gift), today.day_number()) }
+// The same, but with the closing day as the deadline of every gift that has expired by then.
+// `closing_day` is none if nothing is closed.
+pub fn deadline_as_of(gift: Gift, closing_day: Date?) -> Int {
+  if closing_day is some(day) { max(deadline(gift), day.day_number()) } else { deadline(gift) }
+}
 
 // The gift that expires sooner goes first. In a tie the narrower purpose does, so that what's left
 // over is the money that's easier to use. After that the caller's order decides.

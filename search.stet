@@ -9,7 +9,7 @@
 // std's max_flow won't do here, since it has 32-bit capacities and can't carry on from a flow.
 
 import ./books { Books }
-import ./certificate { Certificate, earliest_date, fits_report, never_stuck }
+import ./certificate { Certificate, fits_report, never_stuck }
 import ./eligibility { Eligibility, is_eligible, lists_the_eligible }
 import ./floors { Floors, rising_keeps_floors }
 import ./funding { Funding, place_of, share_of }
@@ -61,20 +61,25 @@ pub fn best_plan(books: Books) -> (Plan, Certificate) {
   }
 
   order = priority.most_urgent_first(books)
-  spec var today = -(1 << 64)
+
+  // This is the deadline of the last gift that had its turn.
+  spec var latest_deadline = -(1 << 64)
   for turn, gift in order {
-    invariant every i in turn..order.size { today <= priority.deadline(books.gifts[order[i]]) }
+    invariant every i in turn..order.size {
+      latest_deadline <= priority.deadline(books.gifts[order[i]])
+    }
+
     invariant every i in 0..turn { search.has_had_turn(order[i]) }
-    invariant every g in 0..books.gifts.size { search.has_waited(g, today) }
+    invariant every g in 0..books.gifts.size { search.has_waited(g, latest_deadline) }
 
     search.spend(gift)
-    spec today = priority.deadline(books.gifts[gift])
+    spec latest_deadline = priority.deadline(books.gifts[gift])
   }
 
   prove every g in 0..books.gifts.size { search.has_had_turn(g) }
   plan = search.funding.to_plan(books)
   certificate = search.heights.certificate()
-  proof ends_with_the_best(search, today, plan, certificate)
+  proof ends_with_the_best(search, latest_deadline, plan, certificate)
   (plan, certificate)
 }
 

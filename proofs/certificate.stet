@@ -2,19 +2,20 @@
 
 part of certificate
 
-// What `fits_gift` finds out about a gift that became stuck at `stuck`.
+// What `fits_gift` finds out about a gift that counts as expiring at `due`, and became stuck at
+// `stuck`.
 pub spec fn fits_report(
   purposes: [Purpose],
   gift: Gift,
   expenses: [Expense],
-  today: Date,
+  due: Int,
   report: GiftReport,
   stuck: Int,
   expenses_stuck: [Int],
 ) -> Bool {
   expenses_stuck.size == expenses.size
-    and (report.unspent == 0 or stuck <= deadline_as_of(gift, today))
-    and (report.spent == 0 or stuck >= deadline_as_of(gift, today))
+    and (report.unspent == 0 or stuck <= due)
+    and (report.spent == 0 or stuck >= due)
     and (every e in 0..expenses.size { expenses_stuck[e] >= stuck or rules.paid(report, e) == 0 })
     and every e in 0..expenses.size {
       expenses_stuck[e] <= stuck
@@ -26,23 +27,25 @@ spec fn fits_plan(
   purposes: [Purpose],
   gifts: [Gift],
   expenses: [Expense],
-  today: Date,
+  closing_day: Date?,
   plan: Plan,
-  stuck: Certificate,
+  certificate: Certificate,
 ) -> Bool {
   rules.is_valid(purposes, gifts, expenses, plan)
-    and stuck.gifts.size == gifts.size
-    and stuck.expenses.size == expenses.size
-    and (every e in 0..expenses.size { plan.general[e] == 0 or stuck.expenses[e] >= never_stuck })
+    and certificate.gifts.size == gifts.size
+    and certificate.expenses.size == expenses.size
+    and (every e in 0..expenses.size {
+      plan.general[e] == 0 or certificate.expenses[e] >= never_stuck
+    })
     and every g in 0..gifts.size {
       fits_report(
         purposes,
         gifts[g],
         expenses,
-        today,
+        deadline_as_of(gifts[g], closing_day),
         plan.gifts[g],
-        stuck.gifts[g],
-        stuck.expenses,
+        certificate.gifts[g],
+        certificate.expenses,
       )
     }
 }
@@ -107,7 +110,7 @@ proof fn gain_is_inside(
   purposes: [Purpose],
   gift: Gift,
   expenses: [Expense],
-  today: Date,
+  due: Int,
   ours: GiftReport,
   theirs: GiftReport,
   stuck: Int,
@@ -116,8 +119,8 @@ proof fn gain_is_inside(
 ) {
   require rules.honors_gift(purposes, gift, expenses, ours)
   require rules.honors_gift(purposes, gift, expenses, theirs)
-  require fits_report(purposes, gift, expenses, today, ours, stuck, expenses_stuck),
-    day >= today.day_number()
+  require fits_report(purposes, gift, expenses, due, ours, stuck, expenses_stuck)
+  require (due <= day) == (deadline(gift) <= day)
   claim spent_if_due(gift, theirs, day) - spent_if_due(gift, ours, day)
     <= paid_inside(theirs, expenses_stuck, day) - paid_inside(ours, expenses_stuck, day)
 
@@ -168,32 +171,33 @@ proof fn no_gain(
   purposes: [Purpose],
   gifts: [Gift],
   expenses: [Expense],
-  today: Date,
+  closing_day: Date?,
   plan: Plan,
-  stuck: Certificate,
+  certificate: Certificate,
   rival: Plan,
   day: Int,
 ) {
-  require fits_plan(purposes, gifts, expenses, today, plan, stuck)
-  require rules.is_valid(purposes, gifts, expenses, rival), today.day_number() <= day <= no_deadline
+  require fits_plan(purposes, gifts, expenses, closing_day, plan, certificate)
+  require rules.is_valid(purposes, gifts, expenses, rival), day <= no_deadline
+  require if closing_day is some(closed) { closed.day_number() <= day }
   claim spent_when_due(gifts, rival, day) <= spent_when_due(gifts, plan, day)
 
-  total_inside(expenses, plan, stuck.expenses, day)
-  total_inside(expenses, rival, stuck.expenses, day)
+  total_inside(expenses, plan, certificate.expenses, day)
+  total_inside(expenses, rival, certificate.expenses, day)
   prove every g in 0..gifts.size {
     spent_if_due(gifts[g], rival.gifts[g], day) - spent_if_due(gifts[g], plan.gifts[g], day)
-      <= paid_inside(rival.gifts[g], stuck.expenses, day)
-        - paid_inside(plan.gifts[g], stuck.expenses, day)
+      <= paid_inside(rival.gifts[g], certificate.expenses, day)
+        - paid_inside(plan.gifts[g], certificate.expenses, day)
   } by {
     gain_is_inside(
       purposes,
       gifts[g],
       expenses,
-      today,
+      deadline_as_of(gifts[g], closing_day),
       plan.gifts[g],
       rival.gifts[g],
-      stuck.gifts[g],
-      stuck.expenses,
+      certificate.gifts[g],
+      certificate.expenses,
       day,
     )
   }
@@ -201,8 +205,8 @@ proof fn no_gain(
   prove every n in 0..=gifts.size {
     range_list(0, n).sum(g => spent_if_due(gifts[g], rival.gifts[g], day))
         - range_list(0, n).sum(g => spent_if_due(gifts[g], plan.gifts[g], day))
-      <= rival.gifts[..n].sum(report => paid_inside(report, stuck.expenses, day))
-        - plan.gifts[..n].sum(report => paid_inside(report, stuck.expenses, day))
+      <= rival.gifts[..n].sum(report => paid_inside(report, certificate.expenses, day))
+        - plan.gifts[..n].sum(report => paid_inside(report, certificate.expenses, day))
   }
 }
 
@@ -237,20 +241,24 @@ proof fn no_plan_does_better(
   purposes: [Purpose],
   gifts: [Gift],
   expenses: [Expense],
-  today: Date,
+  closing_day: Date?,
   plan: Plan,
-  stuck: Certificate,
+  certificate: Certificate,
 ) {
-  require fits_plan(purposes, gifts, expenses, today, plan, stuck)
+  require fits_plan(purposes, gifts, expenses, closing_day, plan, certificate)
   claim rules.is_cheapest(purposes, gifts, expenses, plan)
-  claim closing_rules.favors_expiring_as_of(purposes, gifts, expenses, today, plan)
+  claim if closing_day is some(day) {
+    closing_rules.favors_expiring_as_of(purposes, gifts, expenses, day, plan)
+  } else {
+    rules.favors_expiring(purposes, gifts, expenses, plan)
+  }
 
   prove every rival: Plan {
     if rules.is_valid(purposes, gifts, expenses, rival) {
       plan.general_total <= rival.general_total
     }
   } by {
-    no_gain(purposes, gifts, expenses, today, plan, stuck, rival, no_deadline)
+    no_gain(purposes, gifts, expenses, closing_day, plan, certificate, rival, no_deadline)
     books_balance(purposes, gifts, expenses, plan)
     books_balance(purposes, gifts, expenses, rival)
   }
@@ -258,18 +266,18 @@ proof fn no_plan_does_better(
   prove every rival: Plan {
     if rules.is_valid(purposes, gifts, expenses, rival) {
       every day: Date {
-        if day >= today {
+        if day >= (closing_day else day) {
           rules.spent_of_expiring(gifts, rival, day) <= rules.spent_of_expiring(gifts, plan, day)
         }
       }
     }
   } by {
     prove every day: Date {
-      if day >= today {
+      if day >= (closing_day else day) {
         rules.spent_of_expiring(gifts, rival, day) <= rules.spent_of_expiring(gifts, plan, day)
       }
     } by {
-      no_gain(purposes, gifts, expenses, today, plan, stuck, rival, day.day_number())
+      no_gain(purposes, gifts, expenses, closing_day, plan, certificate, rival, day.day_number())
 
       // Both sides of the comparison go from day numbers back to dates.
       deadlines_are_dates(gifts, plan, day)

@@ -136,23 +136,23 @@ spec fn is_lowest(
     and every to: Node { is_no_lower(books, funding, heights, from, to, lowest) }
 }
 
-spec fn is_stuck_by(heights: Heights, today: Int) -> Bool {
+spec fn is_stuck_by(heights: Heights, deadline: Int) -> Bool {
   every node: Node {
-    heights.stuck_at(node) == never_stuck or heights.stuck_at(node) <= today
+    heights.stuck_at(node) == never_stuck or heights.stuck_at(node) <= deadline
   }
 }
 
-// What was stuck stays so, and whatever else is stuck became so today.
-spec fn only_stuck_now(before: Heights, after: Heights, today: Int) -> Bool {
+// What was stuck stays so, and whatever else is stuck became so at this deadline.
+spec fn only_stuck_now(before: Heights, after: Heights, deadline: Int) -> Bool {
   every node: Node {
     after.stuck_at(node) == before.stuck_at(node)
-      or (before.stuck_at(node) == never_stuck and after.stuck_at(node) == today)
+      or (before.stuck_at(node) == never_stuck and after.stuck_at(node) == deadline)
   }
 }
 
 // No gift but this one has spent more or less, and nor has this one if it was stuck.
-spec fn is_turn_of(before: Search, after: Search, gift: Size, today: Int) -> Bool {
-  only_stuck_now(before.heights, after.heights, today)
+spec fn is_turn_of(before: Search, after: Search, gift: Size, deadline: Int) -> Bool {
+  only_stuck_now(before.heights, after.heights, deadline)
     and after.funding.unspent.size == before.funding.unspent.size
     and every g in 0..after.funding.unspent.size {
       after.funding.unspent[g] == before.funding.unspent[g]
@@ -170,10 +170,10 @@ spec fn Search.has_had_turn(self, g: Size) -> Bool {
 }
 
 // Nothing of the gift was spent before its deadline's turn came, or after it was stuck.
-spec fn Search.has_waited(self, g: Size, today: Int) -> Bool {
+spec fn Search.has_waited(self, g: Size, latest_deadline: Int) -> Bool {
   g < @books.gifts.size
     and (@funding.unspent[g] == @books.gifts[g].amount
-      or priority.deadline(@books.gifts[g]) <= min(today, @heights.stuck_at(:gift(g))))
+      or priority.deadline(@books.gifts[g]) <= min(latest_deadline, @heights.stuck_at(:gift(g))))
 }
 
 // Money has only moved downward, and no expense needs more than it did.
@@ -245,19 +245,19 @@ proof fn lifting_keeps_guide(
   after: Heights,
   node: Node,
   lowest: Size?,
-  today: Int,
+  deadline: Int,
 ) {
   require before.gift_count == books.gifts.size, before.expense_count() == books.expenses.size
   require after.gift_count == books.gifts.size, after.expense_count() == books.expenses.size
-  require is_guided(books, funding, before), is_stuck_by(before, today), today < never_stuck
+  require is_guided(books, funding, before), is_stuck_by(before, deadline), deadline < never_stuck
   require before.has(node), before.level(node) >= 0, is_lowest(books, funding, before, node, lowest)
   require if lowest is some(height) { height >= before.level(node) }
   require if node is :expense(e) { funding.unfunded[e] == 0 }
   require every other: Node {
-    if after.has(other) { is_lifted(before, after, node, lowest, today, other) }
+    if after.has(other) { is_lifted(before, after, node, lowest, deadline, other) }
   }
 
-  claim is_guided(books, funding, after), only_stuck_now(before, after, today)
+  claim is_guided(books, funding, after), only_stuck_now(before, after, deadline)
   claim every from: Node {
     every to: Node {
       if from != node and goes_down(books, funding, after, from, to) {
@@ -281,11 +281,17 @@ proof fn limit_is_the_rule(books: Books, g: Int, e: Int, cents: Int) {
   )
 }
 
-proof fn report_fits(search: Search, today: Int, plan: Plan, certificate: Certificate, g: Size) {
+proof fn report_fits(
+  search: Search,
+  latest_deadline: Int,
+  plan: Plan,
+  certificate: Certificate,
+  g: Size,
+) {
   spec books = search.books
 
   require search.funding.is_written_as(books, plan), search.heights.is_written_as(certificate)
-  require search.has_had_turn(g), search.has_waited(g, today)
+  require search.has_had_turn(g), search.has_waited(g, latest_deadline)
 
   claim rules.is_tidy(plan.gifts[g])
   claim rules.honors_gift(books.tree.purposes, books.gifts[g], books.expenses, plan.gifts[g])
@@ -293,7 +299,7 @@ proof fn report_fits(search: Search, today: Int, plan: Plan, certificate: Certif
     books.tree.purposes,
     books.gifts[g],
     books.expenses,
-    earliest_date,
+    priority.deadline(books.gifts[g]),
     plan.gifts[g],
     certificate.gifts[g],
     certificate.expenses,
@@ -324,11 +330,18 @@ proof fn report_fits(search: Search, today: Int, plan: Plan, certificate: Certif
   }
 }
 
-proof fn ends_with_the_best(search: Search, today: Int, plan: Plan, certificate: Certificate) {
+proof fn ends_with_the_best(
+  search: Search,
+  latest_deadline: Int,
+  plan: Plan,
+  certificate: Certificate,
+) {
   spec books = search.books
 
   require search.funding.is_written_as(books, plan), search.heights.is_written_as(certificate)
-  require every g in 0..books.gifts.size { search.has_had_turn(g) and search.has_waited(g, today) }
+  require every g in 0..books.gifts.size {
+    search.has_had_turn(g) and search.has_waited(g, latest_deadline)
+  }
 
   claim certificate.fits(books, plan)
 
@@ -339,12 +352,12 @@ proof fn ends_with_the_best(search: Search, today: Int, plan: Plan, certificate:
         books.tree.purposes,
         books.gifts[g],
         books.expenses,
-        earliest_date,
+        priority.deadline(books.gifts[g]),
         plan.gifts[g],
         certificate.gifts[g],
         certificate.expenses,
       )
   } by {
-    report_fits(search, today, plan, certificate, g)
+    report_fits(search, latest_deadline, plan, certificate, g)
   }
 }
