@@ -4,13 +4,13 @@ import time { Date }
 import ./bookings { is_closed, is_lawful }
 import ./books { Books }
 import ./certificate { books_balance, deadlines_are_dates, spent_when_due, sum_by_expense }
+import ./checked
 import ./closing_rules { does_as_well }
 import ./funding { Funding, adds_up_by_expense, adds_up_by_gift, reports_agree }
 import ./nearest { is_within_shares }
 import ./plan { GiftClosing, GiftReport, Payment, Plan }
 import ./records { Cents, Expense, Gift }
 import ./rules
-import ./search
 
 part proofs/closing
 
@@ -36,8 +36,7 @@ pub fn complete(books: Books, closing_day: Date, booked: Funding) -> (Funding, P
   })
 
   left = books.with_amounts(gifts, expenses)
-  (rest, certificate) = search.best_plan(left)
-  if not certificate.certifies(left, rest) { panic("the search made a plan that breaks a rule") }
+  rest = checked.best_plan(left)
 
   var funding = copy booked
   for g, report in rest.gifts {

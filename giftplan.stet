@@ -3,6 +3,7 @@
 import ./booking_rules
 import ./bookings
 import ./books { Books }
+import ./checked
 import ./closing
 import ./closing_rules
 import ./corrections
@@ -10,7 +11,6 @@ import ./input_rules
 import ./plan { Closing, Plan }
 import ./records { Booking, BookingProblem, Day, Expense, Gift, Problem, Purpose }
 import ./rules
-import ./search
 
 // Finds which gifts should cover which expenses. The plan uses the least general money that the
 // gifts' conditions allow, and favors the gifts that expire soonest. Nothing is kept between calls.
@@ -31,15 +31,11 @@ export fn allocate(purposes: [Purpose], gifts: [Gift], expenses: [Expense]) -> P
   claim if succeeds { rules.is_cheapest(purposes, gifts, expenses, result) }
   claim if succeeds { rules.favors_expiring(purposes, gifts, expenses, result) }
 
-  // Every call ends with a plan or a Problem. So the check below always passes. It's kept as a
-  // second guard, whose own proof doesn't depend on the search's.
+  // Every call ends with a plan or a Problem.
   claim terminates
   claim never panics
 
-  books = Books(purposes, gifts, expenses)
-  (plan, certificate) = search.best_plan(books)
-  if not certificate.certifies(books, plan) { panic("the search made a plan that breaks a rule") }
-  plan
+  checked.best_plan(Books(purposes, gifts, expenses))
 }
 
 // Plans a year whose expenses up to the closing day are already booked. Those are funded by just
