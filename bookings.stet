@@ -1,11 +1,10 @@
 // Checks the payments that are already in the books, and starts a plan from them.
 
 import time { Date }
-import ./audit
 import ./booking_rules { booked_for, booked_from, booked_toward }
 import ./books { Books }
 import ./eligibility { has_expired, has_started }
-import ./funding { Funding }
+import ./funding { Funding, share_limit }
 import ./input_rules
 import ./records { Booking, BookingProblem, Cents, Expense }
 import ./rules
@@ -91,11 +90,9 @@ fn check_payment(books: Books, funding: Funding, g: Size, e: Size, amount: Cents
   // This comes before the share, so that a gift which may pay the whole is never said to be above
   // it.
   if amount > funding.unfunded[e] { fail :more_than_expense(expense.id) }
-  if not audit.is_allowed(books, g, e, amount) {
-    most = expense.amount.mul_div(gift.share.numerator, gift.share.denominator, :floor) else never
-    fail :above_share(gift.id, expense.id, most)
-  }
 
+  most = share_limit(books, g, e)
+  if amount > most { fail :above_share(gift.id, expense.id, most) }
   if amount > funding.unspent[g] { fail :more_than_gift(gift.id) }
 }
 

@@ -130,6 +130,16 @@ pub fn place_of(payers: [Payer], gift: Size) -> Size {
   payers.partition_point(payer => payer.gift < gift)
 }
 
+// Returns the most that the gift's share lets it pay toward the expense.
+pub fn share_limit(books: Books, gift: Size, expense: Size) -> Cents {
+  proved require gift < books.gifts.size, expense < books.expenses.size
+  claim result == share_of(books, gift, expense)
+  claim never panics
+
+  share = books.gifts[gift].share
+  books.expenses[expense].amount.mul_div(share.numerator, share.denominator, :floor) else never
+}
+
 // Returns how much more the gift's share lets it pay toward the expense.
 pub fn Funding.room(self, books: Books, gift: Size, expense: Size) -> Cents {
   proved require gift < books.gifts.size, expense < books.expenses.size, expense < @costs.size
@@ -137,10 +147,7 @@ pub fn Funding.room(self, books: Books, gift: Size, expense: Size) -> Cents {
   claim result == share_of(books, gift, expense) - @pays(gift, expense)
   claim never panics
 
-  share = books.gifts[gift].share
-  limit =
-    books.expenses[expense].amount.mul_div(share.numerator, share.denominator, :floor) else never
-  limit - @paid(gift, expense)
+  share_limit(books, gift, expense) - @paid(gift, expense)
 }
 
 pub fn Funding.pay(edit self, gift: Size, expense: Size, amount: Cents) {
