@@ -60,14 +60,9 @@ pub fn find(
     }
   }
 
-  // What a link carries is the room that there is to take it back.
-  for e in 0..books.expenses.size {
-    for link in network.links[nodes.first_expense + e] {
-      if link.earlier != nodes.funded and link.room_out > 0 {
-        pay(edit funding, link.earlier, e, link.room_out)
-      }
-    }
-  }
+  network.visit_flows((from, to, cents) => {
+    if to >= nodes.first_expense { pay(edit funding, from, to - nodes.first_expense, cents) }
+  })
 
   (funding, nodes.prices(network))
 }

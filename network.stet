@@ -14,11 +14,11 @@ import ./records { Cents }
 pub type Cost = i8 where -1 <= it <= 1
 
 // A link is kept just once, with the later of its two nodes. Moving out is going to the earlier
-// one.
-pub data Link { room_out: Cents, room_in: Cents, earlier: u32, cost_out: Cost }
+// one, and `is_outward` says whether the link was added in that direction.
+data Link { room_out: Cents, room_in: Cents, earlier: u32, cost_out: Cost, is_outward: Bool }
 
 pub type Network {
-  pub readonly links: List<List<Link>>,
+  links: List<List<Link>>,
   prices: List<Int>,
   tiers: List<Int>,
   // What each node has yet to send. It's negative for one that has yet to receive.
@@ -56,9 +56,21 @@ pub fn Network.link(edit self, from: Size, to: Size, carried: Cents, room: Cents
   } else if carried > 0 or room > 0 {
     @links[max(from, to)].push(
       if from > to {
-        Link { room_out: room, room_in: carried, earlier: u32(to), cost_out: cost }
+        Link {
+          room_out: room,
+          room_in: carried,
+          earlier: u32(to),
+          cost_out: cost,
+          is_outward: true,
+        }
       } else {
-        Link { room_out: carried, room_in: room, earlier: u32(from), cost_out: -cost }
+        Link {
+          room_out: carried,
+          room_in: room,
+          earlier: u32(from),
+          cost_out: -cost,
+          is_outward: false,
+        }
       }
     )
 
@@ -84,6 +96,20 @@ pub fn Network.balance(edit self) {
   }
 
   panic("a surplus has nowhere to go")
+}
+
+// Calls `visit(from, to, cents)` for each link that carries money, except those between two tiers.
+pub fn Network.visit_flows(self, visit: fn(Size, Size, Cents)) {
+  for later, links in @links {
+    for link in links {
+      // What a link carries is the room that there is to take it back.
+      if link.is_outward {
+        if link.room_in > 0 { visit(later, link.earlier, link.room_in) }
+      } else if link.room_out > 0 {
+        visit(link.earlier, later, link.room_out)
+      }
+    }
+  }
 }
 
 // Returns prices that no move with room raises by more than it costs, even one between two tiers.

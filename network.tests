@@ -58,6 +58,19 @@ test "a link between tiers is filled or emptied, and the others make up for it" 
   expect network.carried(1, 0) == 3 and network.arcs(2) == []
 }
 
+test "a flow is reported in its link's direction, unless it's empty or between tiers" {
+  var network = Network([-4, 5, 0, -1], [0, 0, 0, 1])
+  network.link(1, 2, 0, 9, 0)
+  network.link(2, 0, 2, 9, 0)
+  network.link(1, 0, 0, 9, 1)
+  network.link(1, 3, 0, 1, 0)
+  network.balance()
+
+  var flows = List<(Int, Int, Int)>()
+  network.visit_flows((from, to, cents) => flows.push((from, to, cents)))
+  expect flows.sorted() == [(1, 2, 4), (2, 0, 6)]
+}
+
 test "the largest amount is sent whole" {
   most = Int.max_value()
   var network = in_one_tier([most, -most])
