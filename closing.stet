@@ -7,7 +7,6 @@ import ./certificate { books_balance, deadlines_are_dates, spent_when_due, sum_b
 import ./checked
 import ./closing_rules { does_as_well }
 import ./funding { Funding, adds_up_by_expense, adds_up_by_gift, reports_agree }
-import ./nearest { is_within_shares }
 import ./plan { GiftClosing, GiftReport, Payment, Plan }
 import ./records { Cents, Expense, Gift }
 import ./rules
@@ -17,7 +16,7 @@ part proofs/closing
 // Adds the best plan for the open expenses to what's booked.
 pub fn complete(books: Books, closing_day: Date, booked: Funding) -> (Funding, Plan) {
   proved require booked.is_for(books), is_lawful(books, closing_day, booked)
-  claim result.0.is_written_as(books, result.1), is_within_shares(books, result.0)
+  claim result.0.is_written_as(books, result.1), result.0.is_within_shares(books)
   claim is_around(books, closing_day, booked, result.1)
   claim every report in result.1.gifts { rules.is_tidy(report) }
   claim every rival: Plan {

@@ -26,7 +26,7 @@ pub fn smallest(
   plan: Plan,
 ) -> (List<Correction>, Cents) {
   proved require has_distinct_ids(books),
-    nearest.is_within_shares(books, current),
+    current.is_within_shares(books),
     current.is_written_as(books, plan)
   claim closing_rules.make_as_good_as_fresh(
     books.tree.purposes, books.gifts, books.expenses, closing_day, plan, result.0, result.1,

@@ -76,6 +76,12 @@ pub spec fn share_of(books: Books, gift: Int, expense: Int) -> Int {
   books.expenses[expense].amount * share.numerator / share.denominator
 }
 
+pub spec fn Funding.is_within_shares(self, books: Books) -> Bool {
+  @is_for(books) and every g in 0..books.gifts.size {
+    every e in 0..books.expenses.size { @pays(g, e) <= share_of(books, g, e) }
+  }
+}
+
 // The plan says just what this does, and adds up.
 pub spec fn Funding.is_written_as(self, books: Books, plan: Plan) -> Bool {
   @is_for(books)

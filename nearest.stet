@@ -15,22 +15,12 @@ import ./bookings { is_closed }
 import ./books { Books }
 import ./certificate { Certificate, never_stuck }
 import ./eligibility { Eligibility }
-import ./funding { Funding, share_of }
+import ./funding { Funding }
 import ./network { Network }
+import ./nodes { Nodes }
 import ./plan { Plan }
 import ./prices { Prices }
-import ./priority { deadline_as_of }
-import ./records { Cents, Gift }
-
-// The gifts' nodes come first, at their own positions, and then these in order. The expenses are
-// last so that each has its own links, and a set of its neighbors needs few bits.
-type Nodes { closing_day: Date, by_deadline: Map<Int, Size>, funded: Size, first_expense: Size }
-
-pub spec fn is_within_shares(books: Books, funding: Funding) -> Bool {
-  funding.is_for(books) and every g in 0..books.gifts.size {
-    every e in 0..books.expenses.size { funding.pays(g, e) <= share_of(books, g, e) }
-  }
-}
+import ./records { Cents }
 
 pub fn find(
   books: Books,
@@ -39,17 +29,22 @@ pub fn find(
   fresh: Plan,
   closing_certificate: Certificate,
 ) -> (Funding, Prices) {
-  proved require is_within_shares(books, current)
+  proved require current.is_within_shares(books)
   claim result.0.is_for(books)
 
   nodes = Nodes(books, closing_day)
-  tiers = closing_certificate.gifts
-    + nodes.by_deadline.keys()
-    + [never_stuck]
-    + closing_certificate.expenses
-  var network = Network(surpluses(books, nodes, current, fresh), tiers)
+  var network = Network(surpluses(nodes, current, fresh), tiers(nodes, closing_certificate))
   link_all(edit network, books, nodes, closing_day, current)
   network.balance()
+
+  var funding = settled_payments(books, fresh, closing_certificate)
+  add_flows(edit funding, nodes, network)
+  (funding, prices_of(books, nodes, network))
+}
+
+// Returns the fresh plan's payments between two tiers, which every plan that's as good has too.
+fn settled_payments(books: Books, fresh: Plan, closing_certificate: Certificate) -> Funding {
+  claim result.is_for(books)
 
   var funding = Funding(books)
   for g, report in fresh.gifts {
@@ -60,11 +55,16 @@ pub fn find(
     }
   }
 
-  network.visit_flows((from, to, cents) => {
-    if to >= nodes.first_expense { pay(edit funding, from, to - nodes.first_expense, cents) }
-  })
+  funding
+}
 
-  (funding, nodes.prices(network))
+// Adds the payments within each tier, which the network has found.
+fn add_flows(edit funding: Funding, nodes: Nodes, network: Network) {
+  claim funding.given == old funding.given, funding.costs == old funding.costs
+
+  network.visit_flows((from, to, cents) => {
+    if nodes.gift_and_expense(from, to) is some((g, e)) { pay(edit funding, g, e, cents) }
+  })
 }
 
 // Nothing is proved of the network, so what Funding relies on is tested here.
@@ -76,38 +76,32 @@ fn pay(edit funding: Funding, g: Size, e: Size, amount: Cents) {
   funding.pay(g, e, amount)
 }
 
-fn Nodes.new(books: Books, closing_day: Date) -> Nodes {
-  var by_deadline = Map<Int, Size>()
-  for gift in books.gifts {
-    due = deadline_as_of(gift, closing_day)
-    if not by_deadline.has(due) { by_deadline[due] = books.gifts.size + by_deadline.size }
-  }
-
-  funded = books.gifts.size + by_deadline.size
-  Nodes { closing_day, by_deadline, funded, first_expense: funded + 1 }
-}
-
-fn Nodes.deadline_of(self, gift: Gift) -> Size {
-  @by_deadline.get(deadline_as_of(gift, @closing_day))
-    else panic("every gift's deadline has a node")
-}
-
-fn Nodes.prices(self, network: Network) -> Prices {
+fn prices_of(books: Books, nodes: Nodes, network: Network) -> Prices {
   all = network.final_prices()
-  prices = all.map(price => price - all[@funded])
+  prices = all.map(price => price - all[nodes.funded])
   Prices {
-    deadlines: Map.of_pairs(@by_deadline.map((day, node) => (day, prices[node]))),
-    gifts: prices[..@funded - @by_deadline.size],
-    expenses: prices[@first_expense..],
+    deadlines: Map.of_pairs(nodes.by_deadline.map((deadline, node) => (deadline, prices[node]))),
+    gifts: List.filled_by(books.gifts.size, g => prices[nodes.gift(g)]),
+    expenses: List.filled_by(books.expenses.size, e => prices[nodes.expense(e)]),
   }
+}
+
+// A node's tier is the deadline at which it became stuck.
+fn tiers(nodes: Nodes, closing_certificate: Certificate) -> List<Int> {
+  var by_node = List.filled(nodes.count, 0)
+  for g, stuck in closing_certificate.gifts { by_node[nodes.gift(g)] = stuck }
+  for e, stuck in closing_certificate.expenses { by_node[nodes.expense(e)] = stuck }
+  for deadline, node in nodes.by_deadline { by_node[node] = deadline }
+  by_node[nodes.funded] = never_stuck
+  by_node
 }
 
 // Neither plan spends more than the expenses' total, so these sums fit.
-fn surpluses(books: Books, nodes: Nodes, current: Funding, fresh: Plan) -> List<Int> {
-  var surplus = List.filled(nodes.first_expense + books.expenses.size, 0)
-  for g, gift in books.gifts {
-    more = current.unspent[g] - fresh.gifts[g].unspent
-    surplus[nodes.deadline_of(gift)] += more
+fn surpluses(nodes: Nodes, current: Funding, fresh: Plan) -> List<Int> {
+  var surplus = List.filled(nodes.count, 0)
+  for g, report in fresh.gifts {
+    more = current.unspent[g] - report.unspent
+    surplus[nodes.deadline_of(g)] += more
     surplus[nodes.funded] -= more
   }
 
@@ -121,7 +115,7 @@ fn link_all(
   closing_day: Date,
   current: Funding,
 ) {
-  proved require is_within_shares(books, current)
+  proved require current.is_within_shares(books)
 
   eligibility = Eligibility(books)
   var eligible_gifts = List.filled(books.expenses.size, List<u32>())
@@ -131,13 +125,13 @@ fn link_all(
     }
 
     unspent = current.unspent[g]
-    network.link(nodes.deadline_of(gift), g, gift.amount - unspent, unspent, 0)
+    network.link(nodes.deadline_of(g), nodes.gift(g), gift.amount - unspent, unspent, 0)
     for e in eligibility.expenses(g) { eligible_gifts[e].push(u32(g)) }
   }
 
   // Payments are kept by expense, so it's much faster to go through them in that order.
   for e, expense in books.expenses {
-    node = nodes.first_expense + e
+    node = nodes.expense(e)
     unfunded = current.unfunded[e]
     network.link(node, nodes.funded, expense.amount - unfunded, unfunded, 0)
     for g in eligible_gifts[e] {
@@ -145,10 +139,10 @@ fn link_all(
       room = current.room(books, g, e)
       if is_closed(expense, closing_day) {
         // A cent costs 1 whether it's taken back from the first link or added to the second.
-        network.link(g, node, paid, 0, -1)
-        network.link(g, node, 0, room, 1)
+        network.link(nodes.gift(g), node, paid, 0, -1)
+        network.link(nodes.gift(g), node, 0, room, 1)
       } else {
-        network.link(g, node, paid, room, 0)
+        network.link(nodes.gift(g), node, paid, room, 0)
       }
     }
   }

@@ -115,7 +115,7 @@ proof fn whole_is_valid(
   require has_added(books, booked, funding, rest.gifts), funding.is_written_as(books, plan)
   claim is_around(books, closing_day, booked, plan), spends_on_top(books, booked, rest, plan)
   claim every report in plan.gifts { rules.is_tidy(report) }
-  claim is_within_shares(books, funding)
+  claim funding.is_within_shares(books)
 
   reports_agree(funding, books, plan)
   prove every g in 0..books.gifts.size {
