@@ -3,7 +3,7 @@
 import time { Date }
 import ./booking_rules { booked_for, booked_from, booked_toward }
 import ./books { Books }
-import ./eligibility { has_expired, has_started }
+import ./eligibility { ends_before, starts_by }
 import ./funding { Funding, share_limit }
 import ./input_rules
 import ./records { Booking, BookingProblem, Cents, Expense }
@@ -83,7 +83,7 @@ fn check_payment(books: Books, funding: Funding, g: Size, e: Size, amount: Cents
     fail :outside_purpose(gift.id, expense.id)
   }
 
-  if not has_started(gift, expense) or has_expired(gift, expense) {
+  if not starts_by(gift, expense) or ends_before(gift, expense) {
     fail :outside_dates(gift.id, expense.id)
   }
 

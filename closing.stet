@@ -13,21 +13,23 @@ import ./rules
 
 part proofs/closing
 
-// Adds the best plan for the open expenses to what's booked.
-pub fn complete(books: Books, closing_day: Date, booked: Funding) -> (Funding, Plan) {
-  proved require booked.is_for(books), is_lawful(books, closing_day, booked)
+// Adds the best plan for the open expenses to `closed_part`, which has just the booked payments.
+pub fn complete(books: Books, closing_day: Date, closed_part: Funding) -> (Funding, Plan) {
+  proved require closed_part.is_for(books), is_lawful(books, closing_day, closed_part)
   claim result.0.is_written_as(books, result.1), result.0.is_within_shares(books)
-  claim is_around(books, closing_day, booked, result.1)
+  claim is_valid_as_booked(books, closing_day, closed_part, result.1)
   claim every report in result.1.gifts { rules.is_tidy(report) }
   claim every rival: Plan {
-    if is_around(books, closing_day, booked, rival) { does_as_well(books.gifts, result.1, rival) }
+    if is_valid_as_booked(books, closing_day, closed_part, rival) {
+      does_as_well(books.gifts, result.1, rival)
+    }
   }
 
   claim never panics
   claim terminates
 
   gifts =
-    List.filled_by(books.gifts.size, g => Gift { ..books.gifts[g], amount: booked.unspent[g] })
+    List.filled_by(books.gifts.size, g => Gift { ..books.gifts[g], amount: closed_part.unspent[g] })
 
   // A closed expense keeps its position, but has nothing left to pay.
   expenses = books.expenses.map(expense => {
@@ -37,20 +39,22 @@ pub fn complete(books: Books, closing_day: Date, booked: Funding) -> (Funding, P
   left = books.with_amounts(gifts, expenses)
   rest = checked.best_plan(left)
 
-  var funding = copy booked
+  var funding = copy closed_part
   for g, report in rest.gifts {
-    invariant has_added(books, booked, funding, rest.gifts[..g])
+    invariant has_added(books, closed_part, funding, rest.gifts[..g])
 
-    proof fits_beside(books, closing_day, booked, left, rest, g)
+    proof fits_beside(books, closing_day, closed_part, left, rest, g)
     add_report(edit funding, g, report)
   }
 
   plan = funding.to_plan(books)
-  proof whole_is_valid(books, closing_day, booked, left, rest, funding, plan)
+  proof whole_is_valid(books, closing_day, closed_part, left, rest, funding, plan)
   prove every rival: Plan {
-    if is_around(books, closing_day, booked, rival) { does_as_well(books.gifts, plan, rival) }
+    if is_valid_as_booked(books, closing_day, closed_part, rival) {
+      does_as_well(books.gifts, plan, rival)
+    }
   } by {
-    beats_rival(books, closing_day, booked, left, rest, plan, rival)
+    beats_rival(books, closing_day, closed_part, left, rest, plan, rival)
   }
 
   (funding, plan)
@@ -71,10 +75,10 @@ fn add_report(edit funding: Funding, g: Size, report: GiftReport) {
   }
 }
 
-pub fn standings(
+pub fn gift_closings(
   books: Books,
   closing_day: Date,
-  booked: Funding,
+  closed_part: Funding,
   plan: Plan,
 ) -> List<GiftClosing> {
   List.filled_by(books.gifts.size, g => {
@@ -82,7 +86,7 @@ pub fn standings(
     has_lapsed = gift.last_day is some(last) and last <= closing_day
     GiftClosing {
       id: gift.id,
-      spent_on_closed: gift.amount - booked.unspent[g],
+      spent_on_closed: gift.amount - closed_part.unspent[g],
       lapsed: if has_lapsed { plan.gifts[g].unspent } else { 0 },
     }
   })

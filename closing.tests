@@ -20,7 +20,7 @@ test "a closed month stays as booked, though that costs general money" {
   year = close_building(day(1, 31), [booking("Works", "Slates", 1_000_00)])
   expect payments(year.plan) == [[(0, 1_000_00)], []]
   expect year.plan.general == [0, 600_00] and year.plan.general_total == 600_00
-  expect year.gifts.map(standing => standing.id) == ["Works", "Roof"]
+  expect year.gifts.map(gift_closing => gift_closing.id) == ["Works", "Roof"]
   expect year.totals() == [(1_000_00, 0, 0), (0, 1_000_00, 0)]
 }
 

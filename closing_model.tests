@@ -1,5 +1,5 @@
-// Compares close_books with slow models of the ticket's rules. They share no code with it, but take
-// the plan for a year with nothing closed from `allocate`, which model.tests checks.
+// Compares close_books with slow models of the rules in README.md. They share no code with it, but
+// take the plan for a year with nothing closed from `allocate`, which model.tests checks.
 
 import random
 import time { Date }

@@ -52,16 +52,16 @@ pub spec fn is_best_as_booked(
   }
 }
 
-pub spec fn is_standing(
+pub spec fn is_gift_closing(
   gift: Gift,
   closing_day: Date,
   booked: [Booking],
   report: GiftReport,
-  standing: GiftClosing,
+  gift_closing: GiftClosing,
 ) -> Bool {
-  standing.id == gift.id
-    and standing.spent_on_closed == booked_from(booked, gift)
-    and standing.lapsed
+  gift_closing.id == gift.id
+    and gift_closing.spent_on_closed == booked_from(booked, gift)
+    and gift_closing.lapsed
       == if gift.last_day is some(last) and last <= closing_day { report.unspent } else { 0 }
 }
 

@@ -52,7 +52,7 @@ test "no correction only changes whose money lapses" {
   hall = [expense("Hall", "youth", 300_00, day(3, 30))]
   booked = [booking("Club", "Hall", 300_00)]
   year = close_books(church, camp_and_club(), hall, each(day(4, 30), day(5, 31)), booked)
-  expect year.gifts.map(standing => standing.lapsed) == [300_00, 0]
+  expect year.gifts.map(gift_closing => gift_closing.lapsed) == [300_00, 0]
   expect year.corrections == [] and year.freed == 0
 }
 
@@ -98,7 +98,7 @@ test "an expired gift makes way for another, by just enough that less lapses in 
   ]
 
   year = close_books(church, gifts, expenses, day(5, 31), rebooked)
-  expect year.gifts.map(standing => standing.lapsed) == [200_00, 0, 0]
+  expect year.gifts.map(gift_closing => gift_closing.lapsed) == [200_00, 0, 0]
   expect year.corrections == [] and year.freed == 0
 }
 

@@ -22,8 +22,8 @@ pub spec fn is_eligible(books: Books, g: Int, e: Int) -> Bool {
     and 0 <= e < books.expenses.size
     and books.expenses[e].amount > 0
     and books.tree.is_under(books.expense_purposes[e], books.gift_purposes[g])
-    and has_started(books.gifts[g], books.expenses[e])
-    and not has_expired(books.gifts[g], books.expenses[e])
+    and starts_by(books.gifts[g], books.expenses[e])
+    and not ends_before(books.gifts[g], books.expenses[e])
 }
 
 // Each gift's window has all of the expenses that it's eligible for, and no others.
@@ -57,8 +57,8 @@ pub fn Eligibility.new(books: Books) -> Eligibility {
 
     purpose = books.gift_purposes[at]
     within = by_purpose[purpose]
-    start = within.partition_point(expense => not has_started(gift, books.expenses[expense]))
-    end = within.partition_point(expense => not has_expired(gift, books.expenses[expense]))
+    start = within.partition_point(expense => not starts_by(gift, books.expenses[expense]))
+    end = within.partition_point(expense => not ends_before(gift, books.expenses[expense]))
     proof window_fits(books, by_purpose, at, Window { purpose, start, end })
     windows.push(Window { purpose, start, end })
   }
@@ -76,11 +76,12 @@ pub fn Eligibility.expenses(self, gift: Size) -> [Size] {
   @by_purpose[window.purpose][window.start..window.end]
 }
 
-pub fn has_started(gift: Gift, expense: Expense) -> Bool {
+// These two go by the expense's date, and never by a closing day.
+pub fn starts_by(gift: Gift, expense: Expense) -> Bool {
   if gift.first_day is some(first) { first <= expense.date } else { true }
 }
 
-pub fn has_expired(gift: Gift, expense: Expense) -> Bool {
+pub fn ends_before(gift: Gift, expense: Expense) -> Bool {
   gift.last_day is some(last) and last < expense.date
 }
 

@@ -74,7 +74,7 @@ export fn close_books(
 
   claim if succeeds {
     result.gifts.size == gifts.size and every g in 0..gifts.size {
-      closing_rules.is_standing(
+      closing_rules.is_gift_closing(
         gifts[g],
         closing_day,
         booked,
@@ -97,11 +97,11 @@ export fn close_books(
   }
 
   books = Books(purposes, gifts, expenses)
-  entered = bookings.enter(books, closing_day, booked)
-  (current, plan) = closing.complete(books, closing_day, entered)
+  closed_part = bookings.enter(books, closing_day, booked)
+  (current, plan) = closing.complete(books, closing_day, closed_part)
   (changes, freed) = corrections.smallest(books, closing_day, current, plan)
   Closing {
-    gifts: closing.standings(books, closing_day, entered, plan),
+    gifts: closing.gift_closings(books, closing_day, closed_part, plan),
     plan,
     corrections: changes,
     freed,

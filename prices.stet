@@ -52,10 +52,13 @@ pub fn Prices.show_nearest(
     for g in 0..books.gifts.size {
       invariant every i in 0..g { @fit_payment(books, closing_day, current, better, i, e) }
 
-      (booked, paid) = (current.paid(g, e), better.paid(g, e))
+      (booked_cents, paid) = (current.paid(g, e), better.paid(g, e))
       rise = i128(@expenses[e]) - @gifts[g]
-      if paid > 0 and -rise > cost_of_cent(expense, closing_day, paid > booked) { return false }
-      if rise > cost_of_cent(expense, closing_day, paid < booked)
+      if paid > 0 and -rise > cost_of_cent(expense, closing_day, paid > booked_cents) {
+        return false
+      }
+
+      if rise > cost_of_cent(expense, closing_day, paid < booked_cents)
           and audit.is_allowed(books, g, e, i128(paid) + 1) {
         return false
       }

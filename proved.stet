@@ -26,7 +26,9 @@ pub spec fn is_rebooked(
   rebooked: [Booking],
 ) -> Bool {
   has_no_pair_twice(rebooked)
-    and (every booking in rebooked { is_listed(gifts, expenses, closing_day, booking) })
+    and (every booking in rebooked {
+      names_gift_and_closed_expense(gifts, expenses, closing_day, booking)
+    })
     and every gift in gifts {
       every expense in expenses {
         if is_closed(expense, closing_day) {
@@ -37,7 +39,7 @@ pub spec fn is_rebooked(
     }
 }
 
-pub spec fn is_listed(
+pub spec fn names_gift_and_closed_expense(
   gifts: [Gift],
   expenses: [Expense],
   closing_day: Date,

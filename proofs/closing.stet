@@ -3,26 +3,31 @@
 part of closing
 
 // A valid plan whose closed expenses are funded as booked.
-pub spec fn is_around(books: Books, closing_day: Date, booked: Funding, plan: Plan) -> Bool {
+pub spec fn is_valid_as_booked(
+  books: Books,
+  closing_day: Date,
+  closed_part: Funding,
+  plan: Plan,
+) -> Bool {
   rules.is_valid(books.tree.purposes, books.gifts, books.expenses, plan)
     and every g in 0..books.gifts.size {
       every e in 0..books.expenses.size {
         if is_closed(books.expenses[e], closing_day) {
-          rules.paid(plan.gifts[g], e) == booked.pays(g, e)
+          rules.paid(plan.gifts[g], e) == closed_part.pays(g, e)
         }
       }
     }
 }
 
 // `left` has what remains of each gift, and nothing to pay for a closed expense.
-spec fn is_left(books: Books, closing_day: Date, booked: Funding, left: Books) -> Bool {
-  booked.is_for(books)
-    and is_lawful(books, closing_day, booked)
+spec fn is_left(books: Books, closing_day: Date, closed_part: Funding, left: Books) -> Bool {
+  closed_part.is_for(books)
+    and is_lawful(books, closing_day, closed_part)
     and left.tree.purposes == books.tree.purposes
     and left.gifts.size == books.gifts.size
     and left.expenses.size == books.expenses.size
     and (every g in 0..books.gifts.size {
-      left.gifts[g] == Gift { ..books.gifts[g], amount: booked.unspent[g] }
+      left.gifts[g] == Gift { ..books.gifts[g], amount: closed_part.unspent[g] }
     })
     and every e in 0..books.expenses.size {
       left.expenses[e] == Expense {
@@ -59,19 +64,25 @@ spec fn has_paid(before: Funding, after: Funding, gift: Int, payments: [Payment]
 }
 
 // The first few gifts have paid what these reports say, on top of what was booked.
-spec fn has_added(books: Books, booked: Funding, funding: Funding, reports: [GiftReport]) -> Bool {
-  booked.is_for(books)
+spec fn has_added(
+  books: Books,
+  closed_part: Funding,
+  funding: Funding,
+  reports: [GiftReport],
+) -> Bool {
+  closed_part.is_for(books)
     and funding.is_for(books)
     and (every g in 0..books.gifts.size {
-      funding.unspent[g] == booked.unspent[g] - if g < reports.size { reports[g].spent } else { 0 }
+      funding.unspent[g]
+        == closed_part.unspent[g] - if g < reports.size { reports[g].spent } else { 0 }
     })
     and (every e in 0..books.expenses.size {
-      funding.unfunded[e] == booked.unfunded[e] - reports.sum(report => rules.paid(report, e))
+      funding.unfunded[e] == closed_part.unfunded[e] - reports.sum(report => rules.paid(report, e))
     })
     and every g in 0..books.gifts.size {
       every e in 0..books.expenses.size {
         funding.pays(g, e)
-          == booked.pays(g, e) + if g < reports.size { rules.paid(reports[g], e) } else { 0 }
+          == closed_part.pays(g, e) + if g < reports.size { rules.paid(reports[g], e) } else { 0 }
       }
     }
 }
@@ -79,20 +90,22 @@ spec fn has_added(books: Books, booked: Funding, funding: Funding, reports: [Gif
 proof fn fits_beside(
   books: Books,
   closing_day: Date,
-  booked: Funding,
+  closed_part: Funding,
   left: Books,
   rest: Plan,
   g: Int,
 ) {
-  require is_left(books, closing_day, booked, left), 0 <= g < books.gifts.size
+  require is_left(books, closing_day, closed_part, left), 0 <= g < books.gifts.size
   require rules.is_valid(left.tree.purposes, left.gifts, left.expenses, rest)
   claim every e in 0..books.expenses.size {
     rest.gifts[..g].sum(report => rules.paid(report, e)) + rules.paid(rest.gifts[g], e)
-      <= booked.unfunded[e]
+      <= closed_part.unfunded[e]
   }
 
-  prove every e in 0..books.expenses.size { left.expenses[e].amount <= booked.unfunded[e] } by {
-    adds_up_by_gift(booked, e)
+  prove every e in 0..books.expenses.size {
+    left.expenses[e].amount <= closed_part.unfunded[e]
+  } by {
+    adds_up_by_gift(closed_part, e)
   }
 
   prove every e in 0..books.expenses.size {
@@ -104,16 +117,17 @@ proof fn fits_beside(
 proof fn whole_is_valid(
   books: Books,
   closing_day: Date,
-  booked: Funding,
+  closed_part: Funding,
   left: Books,
   rest: Plan,
   funding: Funding,
   plan: Plan,
 ) {
-  require is_left(books, closing_day, booked, left)
+  require is_left(books, closing_day, closed_part, left)
   require rules.is_valid(left.tree.purposes, left.gifts, left.expenses, rest)
-  require has_added(books, booked, funding, rest.gifts), funding.is_written_as(books, plan)
-  claim is_around(books, closing_day, booked, plan), spends_on_top(books, booked, rest, plan)
+  require has_added(books, closed_part, funding, rest.gifts), funding.is_written_as(books, plan)
+  claim is_valid_as_booked(books, closing_day, closed_part, plan),
+    spends_on_top(books, closed_part, rest, plan)
   claim every report in plan.gifts { rules.is_tidy(report) }
   claim funding.is_within_shares(books)
 
@@ -132,12 +146,12 @@ proof fn whole_is_valid(
 }
 
 // Each gift spends what's booked more in the whole year than it does in the rest of it.
-spec fn spends_on_top(books: Books, booked: Funding, rest: Plan, whole: Plan) -> Bool {
-  booked.is_for(books)
+spec fn spends_on_top(books: Books, closed_part: Funding, rest: Plan, whole: Plan) -> Bool {
+  closed_part.is_for(books)
     and rest.gifts.size == books.gifts.size
     and whole.gifts.size == books.gifts.size
     and every g in 0..books.gifts.size {
-      whole.gifts[g].spent == rest.gifts[g].spent + books.gifts[g].amount - booked.unspent[g]
+      whole.gifts[g].spent == rest.gifts[g].spent + books.gifts[g].amount - closed_part.unspent[g]
     }
 }
 
@@ -187,58 +201,61 @@ spec fn open_part(books: Books, closing_day: Date, plan: Plan) -> Plan {
 proof fn open_report_honors(
   books: Books,
   closing_day: Date,
-  booked: Funding,
+  closed_part: Funding,
   left: Books,
   plan: Plan,
   g: Int,
 ) {
-  require is_left(books, closing_day, booked, left), is_around(books, closing_day, booked, plan)
+  require is_left(books, closing_day, closed_part, left),
+    is_valid_as_booked(books, closing_day, closed_part, plan)
   require 0 <= g < books.gifts.size
 
   spec open = open_report(books, closing_day, plan.gifts[g])
 
-  claim plan.gifts[g].spent == open.spent + books.gifts[g].amount - booked.unspent[g]
+  claim plan.gifts[g].spent == open.spent + books.gifts[g].amount - closed_part.unspent[g]
   claim rules.honors_gift(left.tree.purposes, left.gifts[g], left.expenses, open)
 
-  adds_up_by_expense(booked, g)
+  adds_up_by_expense(closed_part, g)
   prove every e in 0..books.expenses.size {
-    if is_open(books, closing_day, e) { booked.pays(g, e) == 0 }
+    if is_open(books, closing_day, e) { closed_part.pays(g, e) == 0 }
   }
 
   sum_by_expense(open.payments, books.expenses.size)
   sum_by_expense(plan.gifts[g].payments, books.expenses.size)
   prove every e in 0..books.expenses.size {
-    rules.paid(plan.gifts[g], e) == rules.paid(open, e) + booked.pays(g, e)
+    rules.paid(plan.gifts[g], e) == rules.paid(open, e) + closed_part.pays(g, e)
   }
 
   prove range_list(0, books.expenses.size).sum(e => rules.paid(plan.gifts[g], e))
     == range_list(0, books.expenses.size).sum(e => rules.paid(open, e))
-      + range_list(0, books.expenses.size).sum(e => booked.pays(g, e))
+      + range_list(0, books.expenses.size).sum(e => closed_part.pays(g, e))
   prove open.spent == range_list(0, books.expenses.size).sum(e => rules.paid(open, e))
   prove plan.gifts[g].spent
     == range_list(0, books.expenses.size).sum(e => rules.paid(plan.gifts[g], e))
-  prove booked.given[g] == books.gifts[g].amount, booked.costs.size == books.expenses.size
+  prove closed_part.given[g] == books.gifts[g].amount, closed_part.costs.size == books.expenses.size
 }
 
 proof fn open_part_is_valid(
   books: Books,
   closing_day: Date,
-  booked: Funding,
+  closed_part: Funding,
   left: Books,
   plan: Plan,
 ) {
-  require is_left(books, closing_day, booked, left), is_around(books, closing_day, booked, plan)
+  require is_left(books, closing_day, closed_part, left),
+    is_valid_as_booked(books, closing_day, closed_part, plan)
 
   spec open = open_part(books, closing_day, plan)
 
   claim rules.is_valid(left.tree.purposes, left.gifts, left.expenses, open)
-  claim spends_on_top(books, booked, open, plan)
+  claim spends_on_top(books, closed_part, open, plan)
 
   prove every g in 0..books.gifts.size {
     rules.honors_gift(left.tree.purposes, left.gifts[g], left.expenses, open.gifts[g])
-      and plan.gifts[g].spent == open.gifts[g].spent + books.gifts[g].amount - booked.unspent[g]
+      and plan.gifts[g].spent
+        == open.gifts[g].spent + books.gifts[g].amount - closed_part.unspent[g]
   } by {
-    open_report_honors(books, closing_day, booked, left, plan, g)
+    open_report_honors(books, closing_day, closed_part, left, plan, g)
   }
 
   prove every e in 0..books.expenses.size {
@@ -260,20 +277,22 @@ proof fn open_part_is_valid(
 proof fn beats_rival(
   books: Books,
   closing_day: Date,
-  booked: Funding,
+  closed_part: Funding,
   left: Books,
   rest: Plan,
   plan: Plan,
   rival: Plan,
 ) {
-  require is_left(books, closing_day, booked, left), spends_on_top(books, booked, rest, plan)
-  require is_around(books, closing_day, booked, plan), is_around(books, closing_day, booked, rival)
+  require is_left(books, closing_day, closed_part, left),
+    spends_on_top(books, closed_part, rest, plan)
+  require is_valid_as_booked(books, closing_day, closed_part, plan),
+    is_valid_as_booked(books, closing_day, closed_part, rival)
   require rules.is_valid(left.tree.purposes, left.gifts, left.expenses, rest)
   require rules.is_cheapest(left.tree.purposes, left.gifts, left.expenses, rest)
   require rules.favors_expiring(left.tree.purposes, left.gifts, left.expenses, rest)
   claim does_as_well(books.gifts, plan, rival)
 
-  open_part_is_valid(books, closing_day, booked, left, rival)
+  open_part_is_valid(books, closing_day, closed_part, left, rival)
   open = open_part(books, closing_day, rival)
   prove every day: Int {
     spent_when_due(books.gifts, plan, day) - spent_when_due(books.gifts, rival, day)

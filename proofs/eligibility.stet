@@ -71,10 +71,10 @@ proof fn window_fits(books: Books, by_purpose: [List<Size>], g: Int, window: Win
   require has_all_under(books, window.purpose, list),
     window.start <= list.size,
     window.end <= list.size
-  require window.start == 0 or not has_started(gift, books.expenses[list[window.start - 1]])
-  require window.start == list.size or has_started(gift, books.expenses[list[window.start]])
-  require window.end == 0 or not has_expired(gift, books.expenses[list[window.end - 1]])
-  require window.end == list.size or has_expired(gift, books.expenses[list[window.end]])
+  require window.start == 0 or not starts_by(gift, books.expenses[list[window.start - 1]])
+  require window.start == list.size or starts_by(gift, books.expenses[list[window.start]])
+  require window.end == 0 or not ends_before(gift, books.expenses[list[window.end - 1]])
+  require window.end == list.size or ends_before(gift, books.expenses[list[window.end]])
 
   claim fits_window(books, by_purpose, g, window)
 

@@ -200,8 +200,9 @@ proof fn one_more_day(
     })
 }
 
-// The plans are valid, and the first two say what `current` and `better` do.
-spec fn is_case(
+// The prices fit, `plan` and `ours` say what `current` and `better` do, and `ours` and `rival` are
+// valid.
+spec fn can_compare_by_prices(
   prices: Prices,
   books: Books,
   closing_day: Date,
@@ -244,7 +245,7 @@ proof fn payment_costs(
   g: Int,
   e: Int,
 ) {
-  require is_case(prices, books, closing_day, current, better, plan, ours, rival)
+  require can_compare_by_prices(prices, books, closing_day, current, better, plan, ours, rival)
   require 0 <= g < books.gifts.size, 0 <= e < books.expenses.size
   claim changed(books, closing_day, plan, rival, g, e)
       - changed(books, closing_day, plan, ours, g, e)
@@ -253,11 +254,12 @@ proof fn payment_costs(
 
   reports_agree(better, books, ours)
   prove prices.fit_payment(books, closing_day, current, better, g, e)
-  (booked, paid, theirs) = (current.pays(g, e), better.pays(g, e), rules.paid(rival.gifts[g], e))
+  (booked_cents, paid, theirs) =
+    (current.pays(g, e), better.pays(g, e), rules.paid(rival.gifts[g], e))
   cents_cost(
     books.expenses[e],
     closing_day,
-    booked,
+    booked_cents,
     paid,
     theirs,
     prices.gifts[g],
@@ -268,16 +270,16 @@ proof fn payment_costs(
 proof fn cents_cost(
   expense: Expense,
   closing_day: Date,
-  booked: Int,
+  booked_cents: Int,
   paid: Int,
   theirs: Int,
   from: Int,
   to: Int,
 ) {
-  require theirs >= paid or from - to <= cost_of_cent(expense, closing_day, paid > booked)
-  require theirs <= paid or to - from <= cost_of_cent(expense, closing_day, paid < booked)
-  claim cents_changed(expense, closing_day, booked, theirs)
-      - cents_changed(expense, closing_day, booked, paid)
+  require theirs >= paid or from - to <= cost_of_cent(expense, closing_day, paid > booked_cents)
+  require theirs <= paid or to - from <= cost_of_cent(expense, closing_day, paid < booked_cents)
+  claim cents_changed(expense, closing_day, booked_cents, theirs)
+      - cents_changed(expense, closing_day, booked_cents, paid)
     >= to * (theirs - paid) - from * (theirs - paid)
 }
 
@@ -293,7 +295,7 @@ proof fn expense_gains(
   rival: Plan,
   e: Int,
 ) {
-  require is_case(prices, books, closing_day, current, better, plan, ours, rival),
+  require can_compare_by_prices(prices, books, closing_day, current, better, plan, ours, rival),
     0 <= e < books.expenses.size
   claim range_list(0, books.gifts.size)
       .sum(g => at_price(prices.expenses, e, extra(ours, rival, g, e)))
@@ -325,7 +327,7 @@ proof fn gift_gains(
   rival: Plan,
   g: Int,
 ) {
-  require is_case(prices, books, closing_day, current, better, plan, ours, rival),
+  require can_compare_by_prices(prices, books, closing_day, current, better, plan, ours, rival),
     0 <= g < books.gifts.size
   claim range_list(0, books.expenses.size)
       .sum(e => at_price(prices.gifts, g, extra(ours, rival, g, e)))
@@ -365,7 +367,7 @@ proof fn expense_costs(
   rival: Plan,
   e: Int,
 ) {
-  require is_case(prices, books, closing_day, current, better, plan, ours, rival),
+  require can_compare_by_prices(prices, books, closing_day, current, better, plan, ours, rival),
     0 <= e < books.expenses.size
   claim changed_toward(books, closing_day, plan, ours, e)
     <= changed_toward(books, closing_day, plan, rival, e) + worth_toward(prices, ours, rival, e)

@@ -15,7 +15,10 @@ proof fn valid_plan_can_be_booked(
   require rules.is_valid(purposes, gifts, expenses, plan),
     keeps_booked(gifts, expenses, closing_day, booked, plan)
   require has_no_pair_twice(booked),
-    every booking in booked { is_listed(gifts, expenses, closing_day, booking) }
+    every booking in booked {
+      names_gift_and_closed_expense(gifts, expenses, closing_day, booking)
+    }
+
   claim can_be_booked(purposes, gifts, expenses, closing_day, booked)
 
   prove every g in 0..gifts.size {

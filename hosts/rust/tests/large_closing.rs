@@ -10,7 +10,7 @@ const GIFTS: i64 = 200;
 const EXPENSES: i64 = 5_000;
 const EVERY_MONTH: [i64; 12] = [1, 2, 3, 4, 5, 6, 7, 8, 9, 10, 11, 12];
 
-/// This is the ticket's limit.
+/// A treasurer should wait no longer than this, unless the year is built to be hard.
 const TIME_LIMIT: Duration = Duration::from_secs(2);
 
 /// The years that are built to be hard take about a second. This leaves room for a slow machine.
