@@ -10,8 +10,11 @@ import time { Date }
 import ./audit
 import ./books { Books }
 import ./closing_rules
-import ./plan { GiftReport, Payment, Plan }
+import ./plan { GiftReport, Plan }
 import ./priority { deadline, deadline_as_of, no_deadline }
+import ./proofs/spending {
+  books_balance, deadlines_are_dates, spent_by_expense, spent_if_due, spent_when_due,
+}
 import ./records { Cents, Expense, Gift, Purpose }
 import ./rules
 

@@ -3,11 +3,11 @@
 import time { Date }
 import ./bookings { is_closed, is_lawful }
 import ./books { Books }
-import ./certificate { books_balance, deadlines_are_dates, spent_when_due, sum_by_expense }
 import ./checked
 import ./closing_rules { does_as_well }
 import ./funding { Funding, adds_up_by_expense, adds_up_by_gift, reports_agree }
 import ./plan { GiftClosing, GiftReport, Payment, Plan }
+import ./proofs/spending { books_balance, deadlines_are_dates, spent_when_due, sum_by_expense }
 import ./records { Cents, Expense, Gift }
 import ./rules
 

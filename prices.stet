@@ -13,11 +13,11 @@ import time { Date }
 import ./audit
 import ./bookings { is_closed }
 import ./books { Books }
-import ./certificate { books_balance, deadlines_are_dates, spent_by_expense, spent_when_due }
 import ./closing_rules { cents_changed, distance, is_as_good_as_fresh }
 import ./funding { Funding, reports_agree }
 import ./plan { Plan }
 import ./priority { deadline_as_of, no_deadline }
+import ./proofs/spending { books_balance, deadlines_are_dates, spent_by_expense, spent_when_due }
 import ./records { Expense, Gift }
 import ./rules
 

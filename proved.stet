@@ -4,13 +4,13 @@ import time { Date }
 import ./booking_rules {
   booked_for, booked_from, booked_toward, can_be_booked, has_no_pair_twice, is_between, is_closed,
 }
-import ./certificate { spent_by_expense }
 import ./closing_rules {
   corrected_by, distance, is_as_good_as_fresh, keeps_booked, lead_to, size_of,
 }
 import ./giftplan { close_books }
 import ./input_rules
 import ./plan { Closing, Correction, Plan }
+import ./proofs/spending { spent_by_expense }
 import ./records { Booking, Day, Expense, Gift, Purpose }
 import ./rules
 
