@@ -77,6 +77,12 @@ pub fn enter(books: Books, closing_day: Date, booked: [Booking]) -> Funding fail
 // Each payment is compared with what's left, so no sum can overflow.
 fn check_payment(books: Books, funding: Funding, g: Size, e: Size, amount: Cents)
     fails BookingProblem {
+  proved require g < books.gifts.size, e < books.expenses.size, funding.is_for(books), amount > 0
+  claim succeeds
+    == (rules.is_allowed(books.tree.purposes, books.gifts[g], books.expenses[e], amount)
+      and amount <= funding.unfunded[e]
+      and amount <= funding.unspent[g])
+
   gift = books.gifts[g]
   expense = books.expenses[e]
   if not books.tree.is_within(books.expense_purposes[e], books.gift_purposes[g]) {
