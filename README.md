@@ -1,19 +1,19 @@
 # giftplan
 
-A library for Rust that matches a church's expenses to gifts given for particular purposes. It frees
+This library matches a church's expenses to gifts that were given for particular purposes. It frees
 as much general money as the donors' conditions allow, and uses the gifts that expire soonest first.
-You pass in the purposes, the gifts and the year's expenses, and get back a report for each gift and
-the cost that's left to general funds. It keeps nothing between calls. Once you've booked some
-months, a second call keeps them as they are, and offers the smallest corrections.
 
-## Use it
+Your Rust program keeps the books, and the library keeps nothing between calls. `allocate` plans a
+whole year. `close_books` plans around the months that you've booked, and offers corrections to them.
+
+## Plan a year
 Build the crate, and run the small caller in hosts/rust:
 
     stet release giftplan.stet --lib rust -o dist/rust
     cargo run --manifest-path hosts/rust/Cargo.toml
 
-In your own program, add the dependency `stet_giftplan = { path = "dist/rust" }`, with the path as
-seen from your Cargo.toml.
+For a program of your own, add the dependency `stet_giftplan = { path = "dist/rust" }`, with the path
+as seen from your Cargo.toml. Save this as src/main.rs, and run it with `cargo run`.
 
 ```rust
 use stet_giftplan::{allocate, Expense, Gift, Purpose, Share, TimeDate};
@@ -42,35 +42,27 @@ fn main() -> Result<(), Box<dyn std::error::Error>> {
     let plan = allocate(&purposes, &gifts, &expenses)?;
     for report in &plan.gifts {
         for payment in &report.payments {
-            // Youth grant pays 32012 toward Tents
             println!("{} pays {} toward {}", report.id, payment.amount, expenses[payment.expense].id);
         }
     }
-    println!("General funds pay {}", plan.general_total); // 32013
+    println!("General funds pay {}", plan.general_total);
     Ok(())
 }
 ```
 
-- Amounts are in cents. A gift's `amount` is what there is to spend in this year's records. "Start a
-  new year" says what to carry forward.
-- A gift may pay for its purpose and any part of it, for expenses dated from `first_day` to
-  `last_day`, both included. Its `share` is the most that it pays of each expense, rounded down.
-- Pass each grant as one gift, even if it came in installments. Shares add up, so two gifts that
-  each pay half may pay the whole of an expense.
-- `plan.gifts` and `plan.general` are in the order of your gifts and your expenses.
-- Records that don't fit together, such as an id that's listed twice or a purpose that isn't listed,
-  give `stet::Error::Failed(Problem)`, which names the record. A negative amount, a share outside 0
-  to 1, a date that doesn't exist or a year below 1000 gives `stet::Error::Call`, whose `kind` is
-  `InvalidArgument`. Its message says where that is, as in `expenses[0].date` or `closing_day`.
-- So a year that's typed as 26 is refused. Other mistyped years, such as 2062 or 1026 for 2026, can't
-  be noticed, and are taken as they're written.
-- Each plan is also checked before it's returned, and is proved always to pass. If a fault in the
-  compiler or the machine made one fail, you'd get `stet::Error::Call` in its place, with the `kind`
-  `Aborted` and the message "the search made a plan that breaks a rule". Your program carries on.
+It prints these lines. All amounts are in cents.
 
-A year of up to 200 gifts and 5,000 expenses usually takes about 10 ms, and the hardest that we could
-make take under a second. No time is promised for more gifts or more expenses than that. Larger years
-can take minutes, and gigabytes of memory.
+```text
+Youth grant pays 32012 toward Tents
+General funds pay 32013
+```
+
+A gift may pay for its purpose and any part of it, for expenses dated from `first_day` to `last_day`,
+both included. Its `share` is the most that it pays of each expense, rounded down. `plan.gifts` has a
+report for each gift, and `plan.general` has what's left of each expense, both in your order.
+NOTES.md has the finer rules, such as how ties are broken.
+
+**The examples below continue this program.** Paste each just above `Ok(())`, after those before it.
 
 ## Close a month
 `allocate` plans afresh, so it may change a month that you've already reported. `close_books` takes
@@ -79,74 +71,45 @@ the same records, with each gift at its full amount, and also a closing day and 
 ```rust
 use stet_giftplan::{close_books, Booking};
 
-// With the records above, $300 of the tents was booked to the grant.
+// Only $300 of the tents was booked to the grant, which could pay $20.12 more.
 let booked = [Booking { gift: "Youth grant".into(), expense: "Tents".into(), amount: 300_00 }];
 let april = TimeDate { year: 2026, month: 4, day: 30 };
 let year = close_books(&purposes, &gifts, &expenses, &april, &booked)?;
-
-println!("General funds pay {}", year.plan.general_total); // 34025
-for gift in &year.gifts {
-    // Youth grant: 30000 on closed expenses, 0 lapsed
-    println!("{}: {} on closed expenses, {} lapsed", gift.id, gift.spent_on_closed, gift.lapsed);
-}
-for correction in &year.corrections {
-    // Youth grant on Tents: +2012
-    println!("{} on {}: {:+}", correction.gift, correction.expense, correction.change);
-}
-println!("They would free {}", year.freed); // 2012
+assert_eq!(year.plan.general_total, 340_25);
+assert_eq!((year.gifts[0].spent_on_closed, year.gifts[0].lapsed), (300_00, 0));
+assert_eq!((year.corrections[0].change, year.freed), (20_12, 20_12));
 ```
 
-- An expense dated on or before the closing day is closed, unless it was entered after that day. It's
-  funded by just its booked payments, and the rest of it by general funds. The others are planned
-  from what's left of each gift.
-- `year.plan` covers the whole year. A gift's unspent money has `lapsed` if its last day is on or
-  before the closing day.
-- `year.corrections` are the fewest cents to add to booked payments, or take off them, that would make
-  the year as good as a fresh plan. They aren't in `year.plan`. They may free nothing, and only spend
-  more of the gifts that expire sooner. They may spend money that has lapsed, on expenses within its
-  dates. If some went back to its donor, pass a smaller gift.
-- For corrections, all gifts whose last day is on or before the closing day count as expiring
-  together. So you're never told to correct just to change whose money lapses. One expired gift may
-  still have to make way for another, if that frees general money or lets less lapse in all.
-- Book all of the corrections or none, since a part of the list may be refused or do harm. Add each to
-  its pair's payment, as a pair can't be booked twice.
-- A refusal is `stet::Error::Failed(CloseBooksFailure)`, which holds a `Problem` as above or a
-  `BookingProblem`. That names a payment whose gift or expense isn't listed, whose expense isn't
-  closed, that's booked twice, or that's outside its gift's purpose, dates or share. Or it names a
-  gift or an expense that the payments add up to more than. A payment of zero breaks no donor's
-  condition, and a negative one is an `InvalidArgument`.
+An expense is closed once its date, and its entry day if it has one, are on or before the closing
+day. It's funded by just its booked payments, and general funds pay the rest. The open expenses are
+planned from what's left of each gift, and `year.plan` covers both kinds. A gift has expired if its
+last day is on or before the closing day, and its unspent money has then `lapsed`.
 
-A year of up to 200 gifts and 5,000 expenses is usually closed in about 0.1 s, and one whose bookings
-are as tangled as we could make them in about a second. If nearly all 200 gifts each pay under 1% of
-nearly every expense, it can take 1.5 s, and over 3 s on a busy machine. No time is promised for more
-gifts or more expenses than that. Larger years can take minutes and gigabytes, even ones that
-`allocate` plans quickly.
+`year.corrections` are the fewest cents to add to booked payments, or take off them, that would make
+the year as good as a fresh plan. They're only advice, and aren't in `year.plan`.
+
+- Book all of them or none, since a part of the list may be refused or do harm. Add each `change` to
+  the payment from its `gift` toward its `expense`, as a pair can't be booked twice.
+- They may free nothing, and only spend more of the gifts that expire sooner.
+- They count all expired gifts as expiring together, so they never just change whose money lapses.
+  One expired gift may still make way for another, if that frees general money or lets less lapse.
 
 ## Enter a late bill
 If a bill arrives after its month is closed, give it an `entry_day`. It stays open until that day is
-closed, so you aren't told to add it to a month that you've already reported. You may still be told
-to change that month's other payments, if that frees a gift to pay the late bill.
+closed, so book its payments with the month when it was entered. You may still be told to change
+other booked payments, if that frees a gift to pay it.
 
 ```rust
 // This time the bill for April's tents wasn't entered until May 6, so nothing is booked for it.
 let may_6 = TimeDate { year: 2026, month: 5, day: 6 };
 let late = [Expense { entry_day: Some(may_6), ..expenses[0].clone() }];
 let year = close_books(&purposes, &gifts, &late, &april, &[])?;
-
-println!("The grant pays {}", year.plan.gifts[0].spent); // 32012
-println!("{} of that is on closed expenses", year.gifts[0].spent_on_closed); // 0
-println!("There are {} corrections", year.corrections.len()); // 0
+assert_eq!((year.plan.gifts[0].spent, year.gifts[0].spent_on_closed), (320_12, 0));
+assert!(year.corrections.is_empty());
 ```
 
-- Until its entry day is closed, a late bill is planned with the other open expenses. No correction
-  names it, and a payment toward it is refused. Book its payments with the month when it was entered.
-  If that's in the next year, the bill belongs in that year's records alone.
-- A gift's first and last days still go by the bill's own `date`. A gift that ends on June 30 may pay
-  a June bill that's entered in July, and one that starts on July 1 may not.
-- What a gift is planned to pay toward a late bill isn't `lapsed`. So entering one may take back money
-  that an earlier closing said had lapsed.
-- An entry day on or before the expense's date changes nothing, and `allocate` ignores entry days.
-  Both calls give `InvalidArgument` for one that doesn't exist, or whose year is below 1000.
+A gift's first and last days still go by the bill's own `date`. An entry day on or before that date
+changes nothing, and no entry day changes the plan from `allocate`.
 
 ## Take a refund off a closed expense
 A refund lowers what each gift may pay, so payments that you've already booked may be refused.
@@ -167,15 +130,13 @@ use stet_giftplan::{stet, BookingProblem, CloseBooksFailure};
 let mut booked = [Booking { gift: "Youth grant".into(), expense: "Tents".into(), amount: 320_12 }];
 let refunded = [Expense { amount: 600_25, ..expenses[0].clone() }];
 let refusal = close_books(&purposes, &gifts, &refunded, &april, &booked).unwrap_err();
-println!("{refusal}"); // ... is above the gift's share, which is at most $300.12
-
 if let stet::Error::Failed(CloseBooksFailure::BookingProblem(problem)) = refusal {
     if let BookingProblem::AboveShare { most, .. } = problem {
-        booked[0].amount = most; // 30012
+        booked[0].amount = most;
     }
 }
 let year = close_books(&purposes, &gifts, &refunded, &april, &booked)?;
-println!("General funds pay {}", year.plan.general_total); // 30013
+assert_eq!((booked[0].amount, year.plan.general_total), (300_12, 300_13));
 ```
 
 ## Start a new year
@@ -200,7 +161,7 @@ let from_grant = |bill: &Expense, amount| {
 let bus = Expense::with_defaults("Bus".into(), "youth".into(), date(2026, 5, 1), 200_00);
 let booked = from_grant(&bus, 100_00);
 let old = close_books(&purposes, &[grant.clone()], &[bus], &date(2026, 12, 31), &booked)?;
-println!("Carry forward {}", old.plan.gifts[0].unspent); // 90000, though it has all lapsed
+assert_eq!((old.plan.gifts[0].unspent, old.gifts[0].lapsed), (900_00, 900_00));
 
 // The records of 2027 have what's left of the grant, and the tents with their own date.
 let carried = Gift { amount: old.plan.gifts[0].unspent, ..grant.clone() };
@@ -208,77 +169,97 @@ let entry_day = Some(date(2027, 1, 8));
 let tents = Expense { date: date(2026, 12, 20), entry_day, ..expenses[0].clone() };
 let booked = from_grant(&tents, 320_12);
 let new = close_books(&purposes, &[carried], &[tents], &date(2027, 1, 31), &booked)?;
-println!("The grant has {} left", new.plan.gifts[0].unspent); // 57988
+assert_eq!(new.plan.gifts[0].unspent, 579_88);
 ```
 
+## Errors
+You're told of one fault at a time, and your program carries on. `stet::Error::Failed` holds one of
+the following, which names the records at fault. `close_books` wraps it in a `CloseBooksFailure`.
+
+- A `Problem` means that your records don't fit together. A name or an id is listed twice, a purpose
+  isn't listed or is a part of itself, a gift ends before it starts, or the expenses add up to more
+  than 2^63 - 1 cents.
+- A `BookingProblem` names a payment whose gift or expense isn't listed, whose expense isn't closed,
+  whose pair is booked twice, or that's outside its gift's purpose, dates or share. Or it names a gift
+  or an expense that the payments add up to more than. A payment of zero is excused from purpose,
+  dates and share.
+
+`stet::Error::Call` has a `kind`.
+
+- `InvalidArgument` means a negative amount, a share outside 0 to 1, a date that doesn't exist, or a
+  year outside 1000 to 9999. Every value is checked, even an entry day that would change nothing. The
+  message says where the fault is, as in `expenses[0].date` or `closing_day`.
+- `Aborted` means a fault in the library, the compiler or the machine. Each plan and each list of
+  corrections is checked before it's returned, and you get this in place of one that breaks a rule.
+
+## Limits
+- A correction that frees nothing may be reversed when later bills come in. You may be told to move a
+  roof bill to a building gift that expires sooner, and to move it back once a boiler bill needs that
+  gift.
+- A gift that arrives late in the year can bring corrections to earlier months, unless you give it a
+  `first_day`.
+- Lapsed money isn't final. A correction or a late bill may still spend it, on an expense within the
+  gift's dates. If some went back to its donor, pass a smaller gift.
+- Shares add up, so two gifts that each pay half may pay the whole of an expense. Pass each grant as
+  one gift, even if it came in installments.
+- A mistyped year such as 2062 or 1026 can't be noticed, and is taken as it's written.
+
+## Times
+These times are for a year of up to 200 gifts and 5,000 expenses. `allocate` usually takes about
+10 ms, and under a second for the hardest years that we could make. `close_books` usually takes about
+0.1 s, and about a second for the most tangled bookings. If nearly every gift pays under 1% of nearly
+every expense, it can take 1.5 s, and over 3 s on a busy machine.
+
+No time is promised for a larger year. It can take minutes and gigabytes of memory, and may be slow
+to close even if it's quick to plan.
+
 ## What's proved, and what's tested
-Both calls first reject a negative amount, a share outside 0 to 1, a date that doesn't exist or a year
-below 1000. That's checked on every call, by code that the compiler makes from the types in
-records.stet, and which is only tested. The proofs cover every input that passes it.
+The proofs cover every input that isn't an `InvalidArgument`, from after it has crossed from Rust
+until the result crosses back. They suppose that memory doesn't run out, and that Stet's standard
+library does what it says.
 
-**These are proved of `allocate`.** input_rules.stet and rules.stet have their exact wording.
-- Every call ends with a plan or a `Problem`. It never panics or loops forever.
-- You get a plan just when your records fit together: no name or id is listed twice, each purpose
-  that's named is listed, none is a part of itself, no gift ends before it starts, and the expenses
-  add up to at most 2^63 - 1 cents.
-- A `Problem` is true of the record that it names. If there are several, you're told of one.
-- No gift is spent outside its purpose, dates or share, or beyond its amount. Its payments add up to
-  what its report says is spent, and that and the unspent part add up to the gift.
-- A report lists no payment of zero and no expense twice, and is in the order of your expenses.
+**These are proved of both calls.**
+- You're refused just when your records or payments have a fault that's listed under "Errors", and
+  the refusal is true of the records that it names.
+- No gift is spent outside its purpose, dates or share, or beyond its amount. Its report accounts for
+  every cent, in the order of your expenses, with no payment of zero and no expense twice.
 - Gifts and general funds together pay each expense's exact amount.
-- No plan that keeps those rules uses less general money.
-- Whatever day you pick, no such plan spends more of the gifts that expire by then.
+- No plan that keeps those rules, and leaves any closed expenses as you booked them, uses less general
+  money. Whatever day you pick, none spends more of the gifts that expire by then.
+- Checking your input and making the plan always end, and never panic. That covers all of `allocate`.
 
-**These are proved of `close_books`.** booking_rules.stet and closing_rules.stet have their exact
-wording.
-- You're refused just when your records don't fit together, or your payments have a fault that's
-  listed under "Close a month". A refusal is true of the records that it names.
-- The `most` in an `AboveShare` is within the gift's share of that expense, and one cent more isn't.
-- Each gift pays just what you booked toward each closed expense. The whole year's plan keeps the
-  rules above for gifts, reports and expenses.
-- No plan that keeps those rules and your closed payments uses less general money, or spends more of
-  the gifts that expire by any day.
+**These are also proved of `close_books`.**
+- Each gift pays just what you booked toward each closed expense, and `spent_on_closed` is that total.
+- A gift's `lapsed` is all of its `unspent` if it has expired, and otherwise zero.
 - A bill that's entered after the closing day is never counted as closed, and no payment toward it is
-  accepted. proved.stet has that wording.
-- Each gift's `spent_on_closed` is what you booked from it. Its `lapsed` is all of its `unspent` if its
-  last day is on or before the closing day, and otherwise zero.
-- Checking the payments and making the plan always end, and never panic. That the whole call does is
-  only tested, since the search for corrections isn't proved. If that went wrong, you'd get `Aborted`
-  and no plan, or the call might never end.
+  accepted.
+- The `most` in an `AboveShare` is within the gift's share of that expense, and one cent more isn't.
 
 **The corrections are checked on every call,** by a check that's proved to pass no list that breaks
 these rules.
 - If you book them all and close through the same day again, they're accepted, general funds pay
-  exactly `freed` less, and nothing is left to correct. proved.stet has that wording.
-- The year is then as good as a fresh plan: it uses as little general money, and spends as much of the
-  gifts that expire by the closing day, and by each later day. Its payments may differ from those that
-  `allocate` gives.
-- If there are any, booking them frees general money, or spends more of the gifts that expire by the
-  closing day or by some later one.
-- No list of fewer cents would make the year as good, counting those added and those taken off.
+  exactly `freed` less, and nothing is left to correct.
+- The year is then as good as a fresh plan, though its payments may differ. It uses as little general
+  money, and spends as much of the gifts that expire by the closing day, and by each later day.
+- No list of fewer cents would make the year as good, counting those added and those taken off. So
+  there are none unless booking them gains something.
 - They name only closed expenses, with no pair twice and none of zero, in the order of your expenses
-  and then of your gifts. So they never name a bill that's entered after the closing day.
+  and then of your gifts.
 
-**Where the proofs stop.** They begin once your arguments have crossed from Rust, and end before the
-result crosses back. They suppose that memory doesn't run out, and that Stet's standard library does
-what it says. They say nothing of how long a call takes.
+**These are only tested.**
+- The search for corrections ends with a list that passes its check. If it didn't, `close_books` would
+  give `Aborted` or never end. The list's size is compared with two slow models.
+- The corrections are the same in whatever order you pass the payments.
+- Ties are broken as NOTES.md says. The sorting of the gifts is proved, and what each then spends is
+  compared with three slow models.
+- `close_books` plans the open expenses just as `allocate` would on their own, ties included.
+- An entry day changes no answer unless it keeps its bill open.
+- The steps for a refund lead to a closing that's accepted, and the examples on this page run.
+- Values and errors cross to and from Rust intact, bad values get an `InvalidArgument`, and each
+  message has the right words and figures.
+- Years of 200 gifts and 5,000 expenses close within 2 seconds, or 5 to 10 if they're built to be hard.
 
-**These are only tested:**
-- That among gifts that expire together, the one whose purpose is deeper in the tree is used first,
-  and then the one that's listed first. Sorting them that way is proved. What each then spends is
-  compared with three slow models, on random years of up to 60 gifts.
-- That a gift pays its earliest expenses first, when nothing needs rearranging.
-- That `close_books` plans the open expenses just as `allocate` would on their own, ties included.
-- That an entry day changes no answer at all, ties included, unless it keeps its bill open.
-- That the search for corrections always ends with a list that passes its check, and the same one in
-  whatever order the payments are passed. Its size is also compared with every possible plan for 3
-  gifts, and with a textbook minimum-cost flow for up to 26.
-- That the steps for a refund always lead to a closing that's accepted.
-- The wording of a `Problem`'s or a `BookingProblem`'s message, including its figure in dollars.
-- How values and errors pass to and from Rust. That includes `InvalidArgument`, which is checked at
-  run time, and `Aborted`, which test/failed_check.sh brings about with a broken search.
-- That years of 200 gifts and 5,000 expenses finish soon. Each closing in the tests has 2 seconds, or
-  5 to 10 if it's built to be hard.
+To check all of this, run `stet prove --thorough` and then `stet test --thorough --scripts`.
 
 ## Where things are
 | File | What it has |
@@ -290,7 +271,10 @@ what it says. They say nothing of how long a call takes.
 | books.stet, purpose_tree.stet, bookings.stet | The checks on input |
 | search.stet | The search, which uses priority, eligibility, funding, heights and floors |
 | audit.stet, certificate.stet | The check that a plan is valid and the best |
+| checked.stet | The search and then that check, which both calls use |
 | closing.stet | The plan around what's booked |
-| corrections.stet | The corrections, which nearest and network find, and prices checks |
-| proofs/ | Each module's lemmas, and saved proofs in found/ |
+| corrections.stet | The corrections, which nearest, nodes and network find, and prices checks |
+| proofs/ | Each module's lemmas, the shared ones in spending.stet, and saved proofs in found/ |
+| samples.tests | The helpers that the tests share |
+| model.tests, closing_model.tests | The slow models |
 | hosts/rust/ | The small caller and its tests, which test/hosts.sh runs |
