@@ -136,8 +136,9 @@ pub fn place_of(payers: [Payer], gift: Size) -> Size {
   payers.partition_point(payer => payer.gift < gift)
 }
 
-// Returns the most that the gift's share lets it pay toward the expense.
-pub fn share_limit(books: Books, gift: Size, expense: Size) -> Cents {
+// Returns the most that the gift's share lets it pay toward the expense. It's inline because the
+// search asks this at every step.
+pub inline fn share_limit(books: Books, gift: Size, expense: Size) -> Cents {
   proved require gift < books.gifts.size, expense < books.expenses.size
   claim result == share_of(books, gift, expense)
   claim never panics
