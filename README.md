@@ -59,8 +59,8 @@ General funds pay 32013
 
 A gift may pay for its purpose and any part of it, for expenses dated from `first_day` to `last_day`,
 both included. Its `share` is the most that it pays of each expense, rounded down. `plan.gifts` has a
-report for each gift, and `plan.general` has what's left of each expense, both in your order.
-NOTES.md has the finer rules, such as how ties are broken.
+report for each gift, and `plan.general` has what general funds pay of each expense. Both are in your
+order. NOTES.md has the finer rules, such as how ties are broken.
 
 **The examples below continue this program.** Paste each just above `Ok(())`, after those before it.
 
@@ -191,6 +191,7 @@ the following, which names the records at fault. `close_books` wraps it in a `Cl
   message says where the fault is, as in `expenses[0].date` or `closing_day`.
 - `Aborted` means a fault in the library, the compiler or the machine. Each plan and each list of
   corrections is checked before it's returned, and you get this in place of one that breaks a rule.
+  For a plan, the message is "the search made a plan that breaks a rule".
 
 ## Limits
 - A correction that frees nothing may be reversed when later bills come in. You may be told to move a
@@ -252,6 +253,7 @@ these rules.
 - The corrections are the same in whatever order you pass the payments.
 - Ties are broken as NOTES.md says. The sorting of the gifts is proved, and what each then spends is
   compared with three slow models.
+- A gift pays its earliest expenses first, when nothing needs rearranging.
 - `close_books` plans the open expenses just as `allocate` would on their own, ties included.
 - An entry day changes no answer unless it keeps its bill open.
 - The steps for a refund lead to a closing that's accepted, and the examples on this page run.
