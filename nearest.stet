@@ -8,7 +8,7 @@
 //
 // The fresh plan's certificate, as of the closing day, fits every plan that's as good. So they all
 // agree on what a gift pays toward an expense that became stuck at another deadline, and only the
-// rest is searched.
+// rest is searched. The nodes that became stuck at the same deadline form a tier.
 
 import time { Date }
 import ./bookings { is_closed }
@@ -86,7 +86,7 @@ fn prices_of(books: Books, nodes: Nodes, network: Network) -> Prices {
   }
 }
 
-// A node's tier is the deadline at which it became stuck.
+// A deadline's node is in that deadline's tier, and the node for all that's funded is never stuck.
 fn tiers(nodes: Nodes, closing_certificate: Certificate) -> List<Int> {
   var by_node = List.filled(nodes.count, 0)
   for g, stuck in closing_certificate.gifts { by_node[nodes.gift(g)] = stuck }
